@@ -1,0 +1,78 @@
+// Compares the people in a slice who got help with those who didn't.
+import ./people { Measure, Person }
+import ./slices { Slice }
+
+pub type Percent = Int where 0 <= it <= 100
+
+// How many people in a group succeeded.
+pub data Rate { successes: Size, total: Size } where successes <= total
+
+// An empty group has no percentage.
+pub fn Rate.percent(self) -> Percent? {
+  claim (result is none) == (@total == 0)
+
+  // It's never more than half a point from the exact share.
+  claim if result is some(percent) {
+    -@total <= 2 * (percent * @total - 100 * @successes) <= @total
+  }
+
+  if @total == 0 { return none }
+  Percent((200 * i128(@successes) + @total) / (2 * @total))
+}
+
+// This is the only place where a percentage is written, so that none appears without its counts.
+Rate is Shown {
+  fn text(self) -> Text {
+    percent = @percent() else return "nobody (0/0)"
+    "{percent}% ({@successes}/{@total})"
+  }
+}
+
+pub data Comparison { helped: Rate, others: Rate }
+
+pub fn compare(year: [Person], slice: Slice, measure: Measure) -> Comparison {
+  claim result.helped.total == year.count(person => slice.has(person) and person.was_helped)
+  claim result.others.total == year.count(person => slice.has(person) and not person.was_helped)
+  claim result.helped.successes == year.count(person => {
+    slice.has(person) and person.was_helped and person.succeeded[measure]
+  })
+
+  claim result.others.successes == year.count(person => {
+    slice.has(person) and not person.was_helped and person.succeeded[measure]
+  })
+
+  var helped = Rate { successes: 0, total: 0 }, others = Rate { successes: 0, total: 0 }
+  for person in year {
+    if not slice.has(person) { continue }
+    edit group = if person.was_helped { helped } else { others }
+    group.total += 1
+    if person.succeeded[measure] { group.successes += 1 }
+  }
+
+  Comparison { helped, others }
+}
+
+// How many points ahead the helped group is, or none if either group is empty. This subtracts the
+// rounded percentages, so that it agrees with what the player sees.
+pub fn Comparison.lead(self) -> Int? { (try @helped.percent()) - (try @others.percent()) }
+
+// Chi-squared, in thousandths, for a one-sided p of 0.05, 0.01 and 0.001.
+const star_thresholds = [2706, 5412, 9550]
+
+// From 0 to 3, for how seldom luck alone puts the helped group this far ahead. This is the
+// chi-squared test with Yates's correction, without which tiny groups would get stars too easily.
+pub fn Comparison.stars(self) -> Size {
+  helped: i128 = @helped.total
+  others: i128 = @others.total
+  total = helped + others
+  successes: i128 = @helped.successes + @others.successes
+  twice_excess = 2 * (@helped.successes * others - @others.successes * helped) - total
+  if twice_excess <= 0 { return 0 }
+
+  spread = 4 * helped * others * successes * (total - successes)
+  star_thresholds.count(
+    threshold => 1000 * total * twice_excess * twice_excess >= threshold * spread
+  )
+}
+
+pub fn Comparison.looks_impressive(self) -> Bool { @stars() > 0 }

@@ -1,0 +1,39 @@
+// A slice picks out the participants who have certain traits.
+import ./people { Level, Person, Trait, level_count, trait_count }
+
+// A trait that has no level here doesn't narrow the slice.
+pub data Slice { levels: [Level?; trait_count] = [none; trait_count] }
+
+pub const everyone = Slice {}
+
+pub type Direction = back | forward
+
+pub fn Slice.level(self, trait: Trait) -> Level? { @levels[Int(trait)] }
+
+pub fn Slice.has(self, person: Person) -> Bool {
+  claim result == every trait: Trait {
+    @level(trait) is none or @level(trait) == person.level(trait)
+  }
+
+  Trait.all.all(trait => @level(trait) is none or @level(trait) == person.level(trait))
+}
+
+// Moves one trait to its next level. The levels form a ring, with "any" between the last and first.
+pub fn Slice.stepped(self, trait: Trait, direction: Direction) -> Slice {
+  last = level_count - 1
+  var slice = self
+  slice.levels[Int(trait)] = match (@level(trait), direction) {
+    (none, :forward) => 0
+    (none, :back) => last
+    (some(level), :forward) => Level.of(level + 1)
+    (some(level), :back) => Level.of(level - 1)
+  }
+
+  slice
+}
+
+// A short name, such as "65+, Brill, Cat".
+pub fn Slice.name(self) -> Text {
+  if self == everyone { return "Everyone" }
+  Trait.all.filter_map(trait => trait.levels[try @level(trait)]).join(", ")
+}
