@@ -18,6 +18,17 @@ pub fn Slice.has(self, person: Person) -> Bool {
   Trait.all.all(trait => @level(trait) is none or @level(trait) == person.level(trait))
 }
 
+// Whether someone could be in both slices.
+pub fn Slice.overlaps(self, other: Slice) -> Bool {
+  claim every person: Person {
+    if @has(person) and other.has(person) { result }
+  }
+
+  Trait.all.all(trait => {
+    @level(trait) is none or other.level(trait) is none or @level(trait) == other.level(trait)
+  })
+}
+
 // Moves one trait to its next level. The levels form a ring, with "any" between the last and first.
 pub fn Slice.stepped(self, trait: Trait, direction: Direction) -> Slice {
   last = level_count - 1

@@ -1,25 +1,89 @@
-// Invents a charity's participants.
+// Invents what's really true of a charity, and then two years of participants who follow from it.
+// Nothing here takes any input from the player.
 import arrays
 import random { Rng }
-import ./people { Level, Person, level_count, measure_count }
+import ./people { Level, Measure, Person, Trait, level_count, measure_count }
+import ./slices { Slice, everyone }
 
-pub const people_per_year = 1200
+// With fewer, bad luck hides a real effect too often for a round to feel fair.
+pub const people_per_year = 1600
 
-// A chance of success, out of 100.
-type Chance = Int where 0 <= it <= 100
+// Chances are out of 100. These ranges keep a usual chance plus a lift well short of certain.
+type UsualChance = Int where 25 <= it <= 45
+type Lift = Int where 1 <= it <= 40
 
-pub data World { this_year: List<Person> }
+// An effect on two traits reaches a quarter as many people as an effect on one, so it needs twice
+// the lift to stand out as far.
+const broad_lift = 20
+const narrow_lift = 40
 
-pub fn World.draw(edit rng: Rng) -> World {
-  usual_chances: [Chance; measure_count] = arrays.filled_by(_ => Chance(rng.between(25, 45)))
-  World { this_year: List.filled_by(people_per_year, _ => draw_person(edit rng, usual_chances)) }
+// Help adds `lift` to the chance of one measure, for the people in one slice.
+pub data Effect { slice: Slice, measure: Measure, lift: Lift }
+
+pub data Truth { usual_chances: [UsualChance; measure_count], effect: Effect? }
+
+pub fn Truth.chance(self, person: Person, measure: Measure) -> Int {
+  // Where there's only luck, everyone has the same chance, with or without help.
+  claim if @effect is none { result == @usual_chances[measure] }
+
+  // Help never harms anyone, and nobody's result is certain.
+  claim @usual_chances[measure] <= result < 100
+
+  // A planted effect is real for everyone it names, and for nobody else.
+  claim if @effect is some(effect) {
+    (result > @usual_chances[measure])
+      == (person.was_helped and effect.measure == measure and effect.slice.has(person))
+  }
+
+  usual = @usual_chances[measure]
+  effect = @effect else return usual
+  is_reached = person.was_helped and effect.measure == measure and effect.slice.has(person)
+  if is_reached { usual + effect.lift } else { usual }
 }
 
-// Help is given by the toss of a coin, so the two groups differ only by luck.
-fn draw_person(edit rng: Rng, chances: [Chance; measure_count]) -> Person {
-  Person {
+// Whether help really does anything on this measure, for any kind of person in the slice.
+pub fn Truth.helps_within(self, slice: Slice, measure: Measure) -> Bool {
+  @effect is some(effect) and effect.measure == measure and effect.slice.overlaps(slice)
+}
+
+pub data World { truth: Truth, this_year: List<Person>, next_year: List<Person> }
+
+pub fn World.draw(edit rng: Rng, has_effect: Bool) -> World {
+  claim (result.truth.effect is not none) == has_effect
+
+  truth = Truth {
+    usual_chances: arrays.filled_by(_ => UsualChance(rng.between(25, 45))),
+    effect: if has_effect { draw_effect(edit rng) } else { none },
+  }
+
+  World { truth, this_year: draw_year(edit rng, truth), next_year: draw_year(edit rng, truth) }
+}
+
+fn draw_effect(edit rng: Rng) -> Effect {
+  (trait_count, lift) = if rng.below(3) == 0 { (2, narrow_lift) } else { (1, broad_lift) }
+  var slice = everyone
+  for trait in rng.sample(Trait.all, trait_count) {
+    slice.levels[Int(trait)] = Level(rng.below(level_count))
+  }
+
+  Effect { slice, measure: Measure(rng.below(measure_count)), lift }
+}
+
+fn draw_year(edit rng: Rng, truth: Truth) -> List<Person> {
+  List.filled_by(people_per_year, _ => draw_person(edit rng, truth))
+}
+
+// Help is given by the toss of a coin, so the two groups differ only by the effect and by luck.
+fn draw_person(edit rng: Rng, truth: Truth) -> Person {
+  var person = Person {
     levels: arrays.filled_by(_ => Level(rng.below(level_count))),
     was_helped: rng.below(2) == 0,
-    succeeded: arrays.map(chances, chance => rng.below(100) < chance),
+    succeeded: [false; measure_count],
   }
+
+  for measure in 0..measure_count {
+    person.succeeded[measure] = rng.below(100) < truth.chance(person, measure)
+  }
+
+  person
 }

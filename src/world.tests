@@ -1,15 +1,71 @@
-fn world_of(seed: Int) -> World {
+import ./comparison { compare }
+
+fn world_of(seed: Int, has_effect: Bool) -> World {
   var rng = random.new(seed)
-  World.draw(edit rng)
+  World.draw(edit rng, has_effect)
+}
+
+// Enough people that a share of them is within a point or two of their true chance.
+fn many_years(truth: Truth) -> List<Person> {
+  var rng = random.new(1), people = List<Person>()
+  for _ in 0..50 { people.append(draw_year(edit rng, truth)) }
+  people
+}
+
+fn is_near(rate: comparison.Rate, chance: Int) -> Bool {
+  rate.percent() is some(percent) and (percent - chance).abs() <= 2
 }
 
 test "a seed always gives the same people, and another seed gives others" {
-  expect world_of(7) == world_of(7)
-  expect world_of(7).this_year != world_of(8).this_year
+  expect world_of(7, true) == world_of(7, true)
+  expect world_of(7, true).this_year != world_of(8, true).this_year
 }
 
 test "about half of the people get help" {
-  year = world_of(each(0..20)).this_year
-  expect year.size == 1200
-  expect 530 <= year.count(person => person.was_helped) <= 670
+  year = world_of(each(0..20), false).this_year
+  expect year.size == 1600
+  expect 720 <= year.count(person => person.was_helped) <= 880
+}
+
+test "next year has as many people, and they're new" {
+  world = world_of(each(0..20), each(false, true))
+  expect world.next_year.size == 1600
+  expect world.next_year.count(person => world.this_year.has(person)) < 100
+}
+
+test "with only luck, help changes no measure" {
+  truth = Truth { usual_chances: [25, 35, 45], effect: none }
+  people = many_years(truth)
+  for measure in 0..3 {
+    results = compare(people, everyone, measure)
+    expect is_near(results.helped, 25 + 10 * measure) and is_near(results.others, 25 + 10 * measure)
+  }
+}
+
+test "an effect lifts one measure, for those in its slice who got help" {
+  ashby = everyone.stepped(:town, :forward)
+  brill = ashby.stepped(:town, :forward)
+  truth = Truth { usual_chances: [30; 3], effect: Effect { slice: ashby, measure: 1, lift: 20 } }
+  people = many_years(truth)
+  expect is_near(compare(people, ashby, 1).helped, 50)
+  expect is_near(compare(people, ashby, 1).others, 30)
+  expect is_near(compare(people, ashby, 0).helped, 30)
+  expect is_near(compare(people, brill, 1).helped, 30)
+
+  expect truth.helps_within(everyone, 1) and truth.helps_within(ashby.stepped(:pet, :back), 1)
+  expect not truth.helps_within(brill, 1) and not truth.helps_within(ashby, 0)
+}
+
+// Not always: in a year of 1,600 people, bad luck can hide a real effect.
+test "a planted effect shows in at least 19 years out of 20" {
+  var shown = 0
+  for seed in 0..200 {
+    world = world_of(seed, true)
+    effect = world.truth.effect else panic("an effect was asked for")
+    for year in [world.this_year, world.next_year] {
+      if compare(year, effect.slice, effect.measure).looks_impressive() { shown += 1 }
+    }
+  }
+
+  expect shown >= 380
 }
