@@ -1,5 +1,7 @@
 // Hand-made participants, for tests that need to know every count.
 import ./people { Level, Person }
+import ./slices { Slice }
+import ./world { Effect, Truth, World }
 
 // People from one town, as (successes, total) on the first measure for each group.
 pub fn town(level: Level, helped: (Size, Size), others: (Size, Size)) -> List<Person> {
@@ -13,4 +15,25 @@ fn group(level: Level, was_helped: Bool, counts: (Size, Size)) -> List<Person> {
     was_helped,
     succeeded: [i < successes, false, false],
   })
+}
+
+pub fn in_town(level: Level) -> Slice { Slice { levels: [none, level, none, none, none, none] } }
+
+// This year, help looks good in Ashby, Brill and Crumley, and bad in Dimble. Next year it only
+// looks good in Ashby.
+pub fn sample_world(has_effect: Bool) -> World {
+  World {
+    truth: Truth {
+      usual_chances: [30; 3],
+      effect: if has_effect { Effect { slice: in_town(0), measure: 0, lift: 20 } } else { none },
+    },
+    this_year: town(0, (48, 100), (30, 100))
+      + town(1, (8, 10), (2, 10))
+      + town(2, (7, 20), (6, 20))
+      + town(3, (5, 50), (25, 50)),
+    next_year: town(0, (52, 100), (31, 100))
+      + town(1, (3, 10), (4, 10))
+      + town(2, (8, 20), (6, 20))
+      + town(3, (15, 50), (15, 50)),
+  }
 }

@@ -1,0 +1,111 @@
+// One round: browse this year's results, bookmark claims, and answer the funder once.
+//
+// The world is private, so other modules can only learn the truth or see next year from the report,
+// and there's no report until the answer is final.
+import ./funder { Headline, Marks, Verdict, full_marks, judge }
+import ./people { Measure, Person }
+import ./slices { Slice, everyone }
+import ./world { Truth, World }
+
+pub const max_bookmarks = 3
+
+// There are no verdicts if the player declared that nothing works.
+pub data Report { verdicts: List<Verdict>, marks: Marks, truth: Truth }
+
+pub type Round {
+  world: World,
+  pub readonly slice: Slice,
+  pub readonly tried: Set<Slice>,
+  pub readonly bookmarks: List<Headline> = [],
+  pub readonly report: Report? = none,
+}
+  // Nothing that the player does changes the truth, or either year.
+  claim every method { @world == old @world }
+  // An answer is final.
+  claim every method {
+    if old @report is not none { identical(self, old self) }
+  }
+  // The slices that count as tried are just those that the player has been to.
+  claim @tried.has(@slice)
+  claim every method {
+    every slice: Slice {
+      @tried.has(slice) == ((old @tried).has(slice) or slice == @slice)
+    }
+  }
+  claim @bookmarks.size <= max_bookmarks
+  claim if @report is some(report) { report.truth == @world.truth }
+
+pub type Refusal = no_lead | no_room | no_claims | already_answered
+
+pub fn Round.new(take world: World) -> Round {
+  claim result.world == world and result.report is none and result.bookmarks.is_empty()
+  claim every slice: Slice { result.tried.has(slice) == (slice == everyone) }
+
+  Round { world, slice: everyone, tried: Set.of([everyone]) }
+}
+
+pub fn Round.this_year(self) -> [Person] { @world.this_year }
+
+pub fn Round.look_at(edit self, slice: Slice) {
+  claim if @report is none { @slice == slice }
+
+  if @report is not none { return }
+  @slice = slice
+  @tried.add(slice)
+}
+
+// Where the current slice's claim on this measure is among the bookmarks.
+pub fn Round.find_bookmark(self, measure: Measure) -> Size? {
+  @bookmarks.find_where(headline => headline.slice == @slice and headline.measure == measure)
+}
+
+// Bookmarks the current slice's claim on this measure, or drops it if it's already bookmarked.
+pub fn Round.toggle_bookmark(edit self, measure: Measure) {
+  claim if fails { identical(self, old self) }
+  claim if (old self).find_bookmark(measure) is none {
+    spec headline = Headline.of(@world.this_year, @slice, measure)
+    succeeds == (@report is none and headline is not none and old @bookmarks.size < max_bookmarks)
+      and if succeeds and headline is some(added) { @bookmarks == old @bookmarks + [added] }
+  }
+
+  if @report is not none { fail Refusal.already_answered }
+  if @find_bookmark(measure) is some(index) {
+    _ = @bookmarks.remove(index)
+    return
+  }
+
+  headline = Headline.of(@world.this_year, @slice, measure) else fail Refusal.no_lead
+  if @bookmarks.size == max_bookmarks { fail Refusal.no_room }
+  @bookmarks.push(headline)
+}
+
+pub fn Round.send_claims(edit self) {
+  claim succeeds == (old @report is none and not (old @bookmarks).is_empty())
+
+  // The funder tests just the bookmarked claims, on the year that was drawn at the start.
+  claim if succeeds {
+    @report is some(report)
+      and report.verdicts == (old @bookmarks).map(headline => judge(headline, @world.next_year))
+      and report.marks == funder.marks_for_claims(report.verdicts)
+  }
+
+  if @report is not none { fail Refusal.already_answered }
+  if @bookmarks.is_empty() { fail Refusal.no_claims }
+  verdicts = @bookmarks.map(headline => judge(headline, @world.next_year))
+  @report = Report { verdicts, marks: funder.marks_for_claims(verdicts), truth: @world.truth }
+}
+
+pub fn Round.declare_nothing_works(edit self) {
+  claim succeeds == (old @report is none)
+
+  // It earns full marks just when no effect was planted, whatever was tried or bookmarked.
+  claim if succeeds {
+    @report is some(report)
+      and report.verdicts.is_empty()
+      and report.marks == if @world.truth.effect is none { 100 } else { 0 }
+  }
+
+  if @report is not none { fail Refusal.already_answered }
+  marks = funder.marks_for_nothing_works(has_effect: @world.truth.effect is not none)
+  @report = Report { verdicts: [], marks, truth: @world.truth }
+}

@@ -1,0 +1,68 @@
+import ./people { Level }
+import ./samples { in_town, sample_world }
+
+fn round_with_bookmarks(towns: [Level], has_effect: Bool = true) -> Round {
+  var round = Round.new(sample_world(has_effect))
+  for town in towns {
+    round.look_at(in_town(town))
+    round.toggle_bookmark(0)
+  }
+
+  round
+}
+
+test "a slice that's visited again is only counted once" {
+  var round = Round.new(sample_world(false))
+  expect round.tried.size == 1
+  for slice in [in_town(0), in_town(1), in_town(0), everyone] { round.look_at(slice) }
+  expect round.tried.keys() == [everyone, in_town(0), in_town(1)]
+}
+
+test "a fourth bookmark is refused until one is dropped" {
+  var round = round_with_bookmarks([0, 1, 2])
+  round.look_at(everyone)
+  expect round.toggle_bookmark(0) fails :no_room
+
+  round.look_at(in_town(1))
+  round.toggle_bookmark(0)
+  round.look_at(everyone)
+  round.toggle_bookmark(0)
+  expect round.bookmarks.map(headline => headline.slice) == [in_town(0), in_town(2), everyone]
+}
+
+test "a slice in which help looks bad can't be bookmarked" {
+  expect round_with_bookmarks([3]) fails :no_lead
+}
+
+test "claims are tested on next year's people" {
+  var round = round_with_bookmarks([0, 1])
+  round.send_claims()
+  report = round.report else panic("it was sent")
+  expect report.verdicts.map(verdict => "{verdict.fresh.helped}") == ["52% (52/100)", "30% (3/10)"]
+  expect report.verdicts.map(verdict => verdict.finding) == [:held, :vanished]
+  expect report.marks == 18 * 5 - 20
+}
+
+test "an empty proposal isn't taken to mean that nothing works" {
+  var round = round_with_bookmarks([])
+  expect round.send_claims() fails :no_claims
+  expect round.report is none
+}
+
+test "nothing works earns full marks just when nothing was planted" {
+  (has_effect, marks) = each((false, 100), (true, 0))
+  var round = round_with_bookmarks([0, 1], has_effect)
+  round.declare_nothing_works()
+  expect round.report?.marks == marks
+}
+
+test "an answer can't be changed once the truth is out" {
+  var round = round_with_bookmarks([1])
+  round.declare_nothing_works()
+  answered = round
+  round.look_at(in_town(0))
+  expect round.toggle_bookmark(0) fails :already_answered
+  expect round.send_claims() fails :already_answered
+  expect round.declare_nothing_works() fails :already_answered
+  expect round == answered
+}
