@@ -1,0 +1,106 @@
+// The main screen, where the player narrows the slice and sees how help compares.
+import extra/term_ui as ui
+import extra/tui { Run, Style }
+import ./app { App }
+import ./comparison { compare }
+import ./funder { Headline }
+import ./look { accent, glitter, line, muted, plain, run, strong }
+import ./people { Level, Measure, Trait, level_count, measure_count }
+import ./round { Round }
+import ./slices { Slice, everyone }
+import ./wording
+
+const choice_width = 13
+
+pub fn show(edit app: App) {
+  look.heading("Who counts?  {app.round.tried.size.with_noun("slice", "slices")} tried")
+  for trait in Trait.all { trait_row(app.round, trait, is_selected: trait == app.trait) }
+
+  year = app.round.this_year()
+  in_slice = year.count(person => app.round.slice.has(person))
+  look.heading("This year: {in_slice} of {year.size} people")
+  for measure in 0..measure_count { measure_rows(app, measure) }
+  ui.column(height: :fixed(2), padding: (1, 0), () => draft_headline(app))
+
+  ui.spacer()
+  look.key_hints([
+    ("↑↓", "trait"),
+    ("←→", "narrow"),
+    ("Tab", "measure"),
+    ("c", "clear"),
+    ("t", "table"),
+    ("q", "quit"),
+  ])
+  handle_keys(edit app)
+}
+
+fn handle_keys(edit app: App) {
+  if ui.is_pressed(:up) { app.move_trait(-1) }
+  if ui.is_pressed(:down) { app.move_trait(1) }
+  if ui.is_pressed(:left) { app.step_level(:back) }
+  if ui.is_pressed(:right) { app.step_level(:forward) }
+  if ui.is_pressed(:tab) { app.move_measure(1) }
+  if ui.is_pressed(:tab, mods: :shift) { app.move_measure(-1) }
+  if ui.is_pressed(:char('c')) { app.round.look_at(everyone) }
+  if ui.is_pressed(:char('t')) { app.screen = :people(0) }
+}
+
+fn row_title(title: Str, is_selected: Bool) -> Run {
+  if is_selected { run(" ▸ {title.pad_end(10)}", accent) } else { run("   {title.pad_end(10)}") }
+}
+
+fn trait_row(round: Round, trait: Trait, is_selected: Bool) {
+  var runs: List<Run> = [
+    row_title(trait.title, is_selected),
+    choice(round, trait, none, is_selected),
+  ]
+  for level in 0..level_count { runs.push(choice(round, trait, level, is_selected)) }
+  line(runs)
+}
+
+// One of a trait's levels. It shows the stars that it gave only if that slice has been tried, so
+// that every result that the player sees is counted in the recap.
+fn choice(round: Round, trait: Trait, level: Level?, is_in_selected_row: Bool) -> Run {
+  var slice = round.slice
+  slice.levels[Int(trait)] = level
+  name = if level is some(index) { trait.levels[index] } else { "Any" }
+  if slice == round.slice {
+    return run(padded("[{name}]"), if is_in_selected_row { accent } else { strong })
+  }
+
+  if not round.tried.has(slice) { return run(padded(" {name}")) }
+  stars = most_stars(round, slice)
+  run(padded(" {name}{wording.stars(stars)}"), if stars > 0 { glitter } else { muted })
+}
+
+fn padded(text: Str) -> Text { text + " ".repeat(choice_width - text.char_count()) }
+
+fn most_stars(round: Round, slice: Slice) -> Size {
+  var most: Size = 0
+  for measure in 0..measure_count {
+    most = max(most, compare(round.this_year(), slice, measure).stars())
+  }
+
+  most
+}
+
+fn measure_rows(app: App, measure: Measure) {
+  results = compare(app.round.this_year(), app.round.slice, measure)
+  title = row_title(app.charity.measure(measure).label, is_selected: measure == app.measure)
+  helped = look.rate_bar(results.helped, Style { color: :green })
+  line([title, run(" helped   ")] + helped + [look.lead_with_stars(results)])
+  line(
+    [row_title("", false), run(" no help  ", muted)]
+      + look.rate_bar(results.others, Style { color: :blue })
+  )
+}
+
+fn draft_headline(app: App) {
+  headline = Headline.of(app.round.this_year(), app.round.slice, app.measure) else return ui.text(
+    "Nothing to boast of on this measure. Perhaps a different slice?",
+    style: muted,
+  )
+
+  style = if headline.seen.looks_impressive() { glitter } else { plain }
+  ui.text(wording.boast(app.charity, headline), style: Style { ..style, italic: true })
+}

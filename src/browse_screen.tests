@@ -1,0 +1,38 @@
+import ./player { browsing, down, left, right, up }
+
+test "narrowing to a town compares its people, and drafts a headline" {
+  var player = browsing()
+  screen = player.press("{down}{right}")
+  expect screen.contains("▸ Town Any [Ashby] Brill Crumley Dimble")
+  expect screen.contains("This year: 200 of 360 people")
+  expect screen.contains("▸ Braver helped ████████████············· 48% (48/100) +18 ★★\n")
+  expect screen.contains("no help ████████················· 30% (30/100)\n")
+  expect screen.contains("people in Ashby are 18 points more likely to feel braver!")
+}
+
+test "traits narrow together, and c clears them all" {
+  var player = browsing()
+  screen = player.press("{down}{right}{up}{left}")
+  expect screen.contains("This year: 0 of 360 people") and screen.contains("nobody (0/0)")
+  expect player.press("c").contains("This year: 360 of 360 people")
+}
+
+test "only a new slice adds to the count" {
+  var player = browsing()
+  expect player.press("").contains("1 slice tried")
+  expect player.press("{down}{right}{right}").contains("3 slices tried")
+  expect player.press("{left}{left}{up}\t").contains("3 slices tried")
+}
+
+test "a level shows its stars only once it has been tried" {
+  var player = browsing()
+  expect player.press(down).contains("Town [Any] Ashby Brill Crumley Dimble")
+  expect player.press("{right}{left}").contains("Town [Any] Ashby★★ Brill Crumley Dimble")
+}
+
+test "Tab and Shift-Tab go round the measures" {
+  var player = browsing()
+  screen = player.press("{down}{right}\t")
+  expect screen.contains("▸ Got a job") and screen.contains("Nothing to boast of")
+  expect player.press("\x1b[Z\x1b[Z").contains("▸ Slept")
+}

@@ -1,0 +1,28 @@
+// Types into the view, with no terminal, and reads the screen.
+import extra/term_ui as ui
+import ./app { App }
+import ./round { Round }
+import ./samples { sample_world }
+import ./view
+
+pub const up = "\x1b[A"
+pub const down = "\x1b[B"
+pub const right = "\x1b[C"
+pub const left = "\x1b[D"
+pub const escape = "\x1b"
+
+pub data Player { app: App, session: ui.Session }
+
+pub fn Player.new(take app: App) -> Player { Player { app, session: ui.Session.new((80, 24)) } }
+
+// Starts on the browsing screen of the hand-made world.
+pub fn browsing(has_effect: Bool = true) -> Player {
+  Player.new(App { charity: :choir, round: Round.new(sample_world(has_effect)) })
+}
+
+// Returns the screen after these keys, with each run of spaces cut to one.
+pub fn Player.press(edit self, keys: Str) -> Text {
+  @session.send_keys(keys, uses_alt: false)
+  frame = @session.render((edit provider) => with ui.View = edit provider { view.show(edit @app) })
+  frame.text().lines().map(line => line.words().list().join(" ")).join("\n")
+}
