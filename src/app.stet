@@ -2,7 +2,7 @@
 import random
 import ./charity { Charity }
 import ./people { Measure, Trait, measure_count }
-import ./round { Round }
+import ./round { Refusal, Round }
 import ./slices { Direction }
 import ./world { World }
 
@@ -14,6 +14,8 @@ pub data App {
   screen: Screen = :browse,
   trait: Trait = :age,
   measure: Measure = 0,
+  // Why the last key did nothing.
+  refusal: Refusal? = none,
 }
 
 pub fn App.new(seed: Int) -> App {
@@ -34,4 +36,15 @@ pub fn App.move_measure(edit self, rows: Int) {
 
 pub fn App.step_level(edit self, direction: Direction) {
   @round.look_at(@round.slice.stepped(@trait, direction))
+}
+
+pub fn App.toggle_bookmark(edit self) {
+  @round.toggle_bookmark(@measure) catch refusal { @refusal = refusal }
+}
+
+pub fn App.go_to_bookmark(edit self, index: Size) {
+  headline = @round.bookmarks.get(index) else return
+  (slice, measure) = (headline.slice, headline.measure)
+  @round.look_at(slice)
+  @measure = measure
 }

@@ -6,7 +6,7 @@ import ./comparison { compare }
 import ./funder { Headline }
 import ./look { accent, glitter, line, muted, plain, run, strong }
 import ./people { Level, Measure, Trait, level_count, measure_count }
-import ./round { Round }
+import ./round { Round, max_bookmarks }
 import ./slices { Slice, everyone }
 import ./wording
 
@@ -22,19 +22,31 @@ pub fn show(edit app: App) {
   for measure in 0..measure_count { measure_rows(app, measure) }
   ui.column(height: :fixed(2), padding: (1, 0), () => draft_headline(app))
 
+  look.heading("Your proposal")
+  for index in 0..max_bookmarks { bookmark_row(app, index) }
+
   ui.spacer()
+  if app.refusal is some(refusal) { ui.label(" {refusal.message}", style: look.bad) }
+  is_bookmarked = app.round.find_bookmark(app.measure) is not none
   look.key_hints([
     ("↑↓", "trait"),
     ("←→", "narrow"),
     ("Tab", "measure"),
     ("c", "clear"),
     ("t", "table"),
-    ("q", "quit"),
+    ("1-3", "go to claim"),
   ])
+  look.key_hints([("b", if is_bookmarked { "drop claim" } else { "bookmark" }), ("q", "quit")])
   handle_keys(edit app)
 }
 
 fn handle_keys(edit app: App) {
+  // Any key dismisses a refusal, and then does its usual job.
+  ui.intercept_keys(_ => {
+    app.refusal = none
+    false
+  })
+
   if ui.is_pressed(:up) { app.move_trait(-1) }
   if ui.is_pressed(:down) { app.move_trait(1) }
   if ui.is_pressed(:left) { app.step_level(:back) }
@@ -43,6 +55,10 @@ fn handle_keys(edit app: App) {
   if ui.is_pressed(:tab, mods: :shift) { app.move_measure(-1) }
   if ui.is_pressed(:char('c')) { app.round.look_at(everyone) }
   if ui.is_pressed(:char('t')) { app.screen = :people(0) }
+  if ui.is_pressed(:char('b')) or ui.is_pressed(:char(' ')) { app.toggle_bookmark() }
+  for index, digit in "123".char_list() {
+    if ui.is_pressed(:char(digit)) { app.go_to_bookmark(index) }
+  }
 }
 
 fn row_title(title: Str, is_selected: Bool) -> Run {
@@ -103,4 +119,17 @@ fn draft_headline(app: App) {
 
   style = if headline.seen.looks_impressive() { glitter } else { plain }
   ui.text(wording.boast(app.charity, headline), style: Style { ..style, italic: true })
+}
+
+// The slice's name comes last, since it's the only part that may be cut short.
+fn bookmark_row(app: App, index: Size) {
+  headline =
+    app.round.bookmarks.get(index) else return ui.label("   {index + 1} (empty)", style: muted)
+  is_current = app.round.find_bookmark(app.measure) == index
+  line([
+    if is_current { run(" ▸ {index + 1} ", accent) } else { run("   {index + 1} ") },
+    look.lead_with_stars(headline.seen),
+    run("  {headline.seen.helped} v {headline.seen.others}  ", muted),
+    run("{app.charity.measure(headline.measure).label}: {headline.slice.name()}"),
+  ])
 }

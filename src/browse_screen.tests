@@ -36,3 +36,24 @@ test "Tab and Shift-Tab go round the measures" {
   expect screen.contains("▸ Got a job") and screen.contains("Nothing to boast of")
   expect player.press("\x1b[Z\x1b[Z").contains("▸ Slept")
 }
+
+test "b bookmarks the claim with its counts, and drops it again" {
+  var player = browsing()
+  screen = player.press("{down}{right}b")
+  expect screen.contains("▸ 1 +18 ★★ 48% (48/100) v 30% (30/100) Braver: Ashby\n2 (empty)")
+  expect screen.contains("b drop claim")
+  expect player.press("b").contains("1 (empty)")
+}
+
+test "a digit goes back to a bookmark's slice and measure" {
+  var player = browsing()
+  screen = player.press("{down}{right}b{right}b\t31")
+  expect screen.contains("[Ashby]") and screen.contains("▸ Braver") and screen.contains("▸ 1 +18")
+}
+
+test "a refusal says why, until the next key" {
+  var player = browsing()
+  expect player.press("{down}{left}b").contains("The helped group has to be ahead.")
+  expect not player.press(left).contains("has to be ahead")
+  expect player.press("b{left}b{left}b{left}b").contains("Three claims is the limit.")
+}

@@ -9,6 +9,7 @@ pub const muted = Style { dim: true }
 pub const strong = Style { bold: true }
 pub const accent = Style { color: :cyan, bold: true }
 pub const glitter = Style { color: :yellow, bold: true }
+pub const bad = Style { color: :red, bold: true }
 
 const bar_width = 25
 

@@ -35,7 +35,12 @@ pub type Round {
   claim @bookmarks.size <= max_bookmarks
   claim if @report is some(report) { report.truth == @world.truth }
 
-pub type Refusal = no_lead | no_room | no_claims | already_answered
+pub table Refusal  | message: Str {
+  no_lead          | "Even you can't spin that. The helped group has to be ahead."
+  no_room          | "Three claims is the limit. Go to one with 1, 2 or 3, and drop it with b."
+  no_claims        | "Bookmark a claim with b first, or press n to say that nothing works."
+  already_answered | "The funder already has your answer."
+}
 
 pub fn Round.new(take world: World) -> Round {
   claim result.world == world and result.report is none and result.bookmarks.is_empty()
