@@ -2,11 +2,17 @@
 import random
 import ./charity { Charity }
 import ./people { Measure, Trait, measure_count }
-import ./round { Refusal, Round }
+import ./round { Refusal, Report, Round }
 import ./slices { Direction }
 import ./world { World }
 
-pub type Screen = browse | people(selected_row: Size)
+pub type Answer = claims | nothing_works
+
+pub type Screen =
+  | browse
+  | people(selected_row: Size)
+  | confirm(Answer)
+  | verdicts(opened: Size)  // Next year's results are opened one claim at a time.
 
 pub data App {
   charity: Charity,
@@ -48,3 +54,23 @@ pub fn App.go_to_bookmark(edit self, index: Size) {
   @round.look_at(slice)
   @measure = measure
 }
+
+pub fn App.ask_to_send_claims(edit self) {
+  if @round.bookmarks.is_empty() { @refusal = :no_claims } else { @screen = :confirm(:claims) }
+}
+
+pub fn App.send(edit self, answer: Answer) {
+  {
+    match answer {
+      :claims => @round.send_claims()
+      :nothing_works => @round.declare_nothing_works()
+    }
+  } catch refusal {
+    panic("an answer was confirmed that can't be sent: {refusal.message}")
+  }
+
+  @screen = :verdicts(0)
+}
+
+// Only for the screens that follow the answer.
+pub fn App.report(self) -> read Report { @round.report else panic("the round has no answer yet") }

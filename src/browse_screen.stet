@@ -36,7 +36,12 @@ pub fn show(edit app: App) {
     ("t", "table"),
     ("1-3", "go to claim"),
   ])
-  look.key_hints([("b", if is_bookmarked { "drop claim" } else { "bookmark" }), ("q", "quit")])
+  look.key_hints([
+    ("b", if is_bookmarked { "drop claim" } else { "bookmark" }),
+    ("s", "send proposal"),
+    ("n", "nothing works"),
+    ("q", "quit"),
+  ])
   handle_keys(edit app)
 }
 
@@ -56,6 +61,8 @@ fn handle_keys(edit app: App) {
   if ui.is_pressed(:char('c')) { app.round.look_at(everyone) }
   if ui.is_pressed(:char('t')) { app.screen = :people(0) }
   if ui.is_pressed(:char('b')) or ui.is_pressed(:char(' ')) { app.toggle_bookmark() }
+  if ui.is_pressed(:char('s')) { app.ask_to_send_claims() }
+  if ui.is_pressed(:char('n')) { app.screen = :confirm(:nothing_works) }
   for index, digit in "123".char_list() {
     if ui.is_pressed(:char(digit)) { app.go_to_bookmark(index) }
   }
@@ -129,7 +136,7 @@ fn bookmark_row(app: App, index: Size) {
   line([
     if is_current { run(" ▸ {index + 1} ", accent) } else { run("   {index + 1} ") },
     look.lead_with_stars(headline.seen),
-    run("  {headline.seen.helped} v {headline.seen.others}  ", muted),
+    run("  {look.both_rates(headline.seen)}  ", muted),
     run("{app.charity.measure(headline.measure).label}: {headline.slice.name()}"),
   ])
 }

@@ -9,6 +9,7 @@ pub const muted = Style { dim: true }
 pub const strong = Style { bold: true }
 pub const accent = Style { color: :cyan, bold: true }
 pub const glitter = Style { color: :yellow, bold: true }
+pub const good = Style { color: :green, bold: true }
 pub const bad = Style { color: :red, bold: true }
 
 const bar_width = 25
@@ -46,6 +47,9 @@ pub fn rate_bar(rate: Rate, style: Style) -> List<Run> {
     run(" {rate}".pad_end(16)),
   ]
 }
+
+// Both percentages, with their counts.
+pub fn both_rates(results: Comparison) -> Text { "{results.helped} v {results.others}" }
 
 // Such as "+18 ★★".
 pub fn lead_with_stars(results: Comparison) -> Run {

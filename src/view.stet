@@ -2,6 +2,7 @@
 import extra/term_ui as ui
 import ./app { App }
 import ./browse_screen
+import ./funder_screen
 import ./look
 import ./people_screen
 
@@ -11,6 +12,11 @@ pub fn show(edit app: App) {
   match app.screen {
     :browse => browse_screen.show(edit app)
     :people(selected_row) => people_screen.show(edit app, selected_row)
+    :confirm(answer) => {
+      browse_screen.show(edit app)
+      funder_screen.confirm(edit app, answer)
+    }
+    :verdicts(opened) => funder_screen.show(edit app, opened)
   }
 
   if ui.is_pressed(:char('q')) { ui.quit() }

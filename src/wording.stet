@@ -35,6 +35,8 @@ pub fn boast(charity: Charity, headline: Headline) -> Text {
   "“With our help, {who} are {points(headline.lead)} more likely to {goal}!”"
 }
 
+pub fn marks(count: Int) -> Text { count.with_noun("mark", "marks") }
+
 pub fn points(count: Int) -> Text { count.with_noun("point", "points") }
 
 pub fn signed(lead: Int) -> Text {

@@ -1,0 +1,114 @@
+// Sending an answer to the funder, and reading what they found a year later.
+import extra/term_ui as ui
+import ./app { Answer, App }
+import ./charity { Charity }
+import ./comparison { Comparison }
+import ./funder { Finding, Verdict, flop_cost, full_marks }
+import ./look { bad, glitter, good, line, muted, run, strong }
+import ./round { Report }
+import ./wording
+
+pub fn confirm(edit app: App, answer: Answer) {
+  title = match answer {
+    :claims => "Send the proposal?"
+    :nothing_works => "Tell the funder that nothing works?"
+  }
+
+  ui.dialog("confirm", title, width: :fixed(76), gap: 1, () => {
+    match answer {
+      :claims => list_stakes(app)
+      :nothing_works => ui.text(
+        "This earns {full_marks} marks if the help really does nothing, and none if you've missed a real effect. No bookmarks are sent."
+      )
+    }
+
+    look.key_hints([("Enter", "send it"), ("Esc", "keep looking")])
+    if ui.is_pressed(:enter) or ui.is_pressed(:char('y')) { app.send(answer) }
+    if ui.is_pressed(:escape) or ui.is_pressed(:char('n')) { app.screen = :browse }
+    if ui.is_pressed(:char('q')) { ui.quit() }
+  })
+}
+
+fn list_stakes(app: App) {
+  for headline in app.round.bookmarks {
+    ui.column(() => {
+      ui.text(wording.boast(app.charity, headline), style: strong)
+      line([
+        run("{look.both_rates(headline.seen)}  ", muted),
+        run("{wording.marks(headline.worth())} if it holds", glitter),
+      ])
+    })
+  }
+
+  ui.text("Only the best claim that holds is paid for. Each flop costs {flop_cost} marks.")
+}
+
+// Shows next year's results for the first `opened` claims.
+pub fn show(edit app: App, opened: Size) {
+  report = app.report()
+  is_finished = opened == report.verdicts.size
+  look.heading("A year later, the funder checks with {app.round.this_year().size} new people")
+  ui.column(gap: 1, padding: (1, 0), () => {
+    if report.verdicts.is_empty() { reply_to_nothing_works(report) }
+    for index, verdict in report.verdicts {
+      ui.column(() => verdict_rows(app.charity, verdict, is_open: index < opened))
+    }
+
+    if is_finished { marks_row(report) }
+  })
+
+  ui.spacer()
+  if is_finished { return look.key_hints([("q", "quit")]) }
+  look.key_hints([("Enter", "open the next result"), ("q", "quit")])
+  if ui.is_pressed(:enter) { app.screen = :verdicts(opened + 1) }
+}
+
+fn reply_to_nothing_works(report: Report) {
+  ui.label("")
+  ui.label("“We looked carefully, and we can't honestly say that anything works.”", style: strong)
+  if report.truth.effect is none {
+    ui.text("The funder has your letter framed. You were right: it was all luck.", style: good)
+  } else {
+    ui.text(
+      "The funder admires your honesty and closes the program. A pity: it worked.",
+      style: bad,
+    )
+  }
+}
+
+table stamp(finding: Finding) -> (Str, Str) {
+  :held     => ("HELD", "“Remarkable. It happened again.”")
+  :shrank   => ("FLOPPED", "“There's something, but it's less than half of what you told us.”")
+  :unclear  => ("FLOPPED", "“A lead, yes, but no more than luck often manages.”")
+  :vanished => ("FLOPPED", "“We looked everywhere for your effect. Did you keep the receipt?”")
+  :untested => ("FLOPPED", "“We couldn't find enough such people to compare.”")
+}
+
+fn verdict_rows(charity: Charity, verdict: Verdict, is_open: Bool) {
+  ui.text(wording.boast(charity, verdict.headline), style: strong)
+  year_row("You saw  ", verdict.headline.seen)
+  if not is_open {
+    return ui.column(height: :fixed(2), () => ui.label("  Next year  (sealed)", style: muted))
+  }
+
+  year_row("Next year", verdict.fresh)
+  (word, remark) = stamp(verdict.finding)
+  line([
+    run("  {word.pad_end(11)}", if verdict.finding is :held { good } else { bad }),
+    run(remark),
+  ])
+}
+
+fn year_row(title: Str, results: Comparison) {
+  rates = "helped {"{results.helped}".pad_end(16)}no help {"{results.others}".pad_end(16)}"
+  line([run("  {title}  ", muted), run(rates), look.lead_with_stars(results)])
+}
+
+fn marks_row(report: Report) {
+  total = run("{report.marks} of {full_marks} marks", glitter)
+  best = funder.best_worth(report.verdicts)
+  flops = funder.flop_count(report.verdicts)
+  if best == 0 or flops == 0 { return line([total]) }
+  cost = "{flop_cost * flops} for {flops.with_noun("flop", "flops")}"
+  line([total, run("  ({best} for the best claim, less {cost})", muted)])
+}

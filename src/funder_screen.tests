@@ -1,0 +1,36 @@
+import ./player { browsing, down, escape, right }
+
+const bookmark_ashby_and_brill = "{down}{right}b{right}b"
+
+test "a proposal needs a claim" {
+  var player = browsing()
+  expect player.press("s").contains("Bookmark a claim with b first")
+}
+
+test "the stakes are shown before sending, and Esc goes back" {
+  var player = browsing()
+  screen = player.press("{bookmark_ashby_and_brill}s")
+  expect screen.contains("48% (48/100) v 30% (30/100) 90 marks if it holds")
+  expect screen.contains("80% (8/10) v 20% (2/10) 100 marks if it holds")
+  expect not player.press("{right}b{escape}").contains("Send the proposal?")
+  expect player.app.round.report is none and player.app.round.tried.size == 3
+}
+
+test "next year's results are opened one at a time, and then marked" {
+  var player = browsing()
+  expect player.press("{bookmark_ashby_and_brill}s\r").count("(sealed)") == 2
+
+  first = player.press("\r")
+  expect first.contains("Next year helped 52% (52/100) no help 31% (31/100) +21 ★★\nHELD")
+  expect first.count("(sealed)") == 1 and not first.contains("marks")
+
+  second = player.press("\r")
+  expect second.contains("Next year helped 30% (3/10) no help 40% (4/10) -10\nFLOPPED")
+  expect second.contains("70 of 100 marks (90 for the best claim, less 20 for 1 flop)")
+}
+
+test "saying that nothing works earns full marks when nothing was planted" {
+  var right_about_it = browsing(has_effect: false), wrong_about_it = browsing(has_effect: true)
+  expect right_about_it.press("n\r").contains("\n100 of 100 marks")
+  expect wrong_about_it.press("n\r").contains("\n0 of 100 marks")
+}
