@@ -13,6 +13,7 @@ pub type Screen =
   | people(selected_row: Size)
   | confirm(Answer)
   | verdicts(opened: Size)  // Next year's results are opened one claim at a time.
+  | recap
 
 pub data App {
   charity: Charity,

@@ -137,6 +137,6 @@ fn bookmark_row(app: App, index: Size) {
     if is_current { run(" ▸ {index + 1} ", accent) } else { run("   {index + 1} ") },
     look.lead_with_stars(headline.seen),
     run("  {look.both_rates(headline.seen)}  ", muted),
-    run("{app.charity.measure(headline.measure).label}: {headline.slice.name()}"),
+    run(wording.claim_name(app.charity, headline)),
   ])
 }

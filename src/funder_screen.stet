@@ -58,9 +58,13 @@ pub fn show(edit app: App, opened: Size) {
   })
 
   ui.spacer()
-  if is_finished { return look.key_hints([("q", "quit")]) }
-  look.key_hints([("Enter", "open the next result"), ("q", "quit")])
-  if ui.is_pressed(:enter) { app.screen = :verdicts(opened + 1) }
+  look.key_hints([
+    ("Enter", if is_finished { "learn the truth" } else { "open the next result" }),
+    ("q", "quit"),
+  ])
+  if ui.is_pressed(:enter) {
+    app.screen = if is_finished { :recap } else { :verdicts(opened + 1) }
+  }
 }
 
 fn reply_to_nothing_works(report: Report) {

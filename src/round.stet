@@ -3,14 +3,15 @@
 // The world is private, so other modules can only learn the truth or see next year from the report,
 // and there's no report until the answer is final.
 import ./funder { Headline, Marks, Verdict, full_marks, judge }
-import ./people { Measure, Person }
+import ./people { Measure, Person, measure_count }
+import ./recap { Glance }
 import ./slices { Slice, everyone }
 import ./world { Truth, World }
 
 pub const max_bookmarks = 3
 
 // There are no verdicts if the player declared that nothing works.
-pub data Report { verdicts: List<Verdict>, marks: Marks, truth: Truth }
+pub data Report { verdicts: List<Verdict>, marks: Marks, truth: Truth, glances: List<Glance> }
 
 pub type Round {
   world: World,
@@ -33,7 +34,9 @@ pub type Round {
     }
   }
   claim @bookmarks.size <= max_bookmarks
-  claim if @report is some(report) { report.truth == @world.truth }
+  claim if @report is some(report) {
+    report.truth == @world.truth and report.glances.size == @tried.size * measure_count
+  }
 
 pub table Refusal  | message: Str {
   no_lead          | "Even you can't spin that. The helped group has to be ahead."
@@ -97,7 +100,7 @@ pub fn Round.send_claims(edit self) {
   if @report is not none { fail Refusal.already_answered }
   if @bookmarks.is_empty() { fail Refusal.no_claims }
   verdicts = @bookmarks.map(headline => judge(headline, @world.next_year))
-  @report = Report { verdicts, marks: funder.marks_for_claims(verdicts), truth: @world.truth }
+  @report = @report_with(verdicts, funder.marks_for_claims(verdicts))
 }
 
 pub fn Round.declare_nothing_works(edit self) {
@@ -112,5 +115,9 @@ pub fn Round.declare_nothing_works(edit self) {
 
   if @report is not none { fail Refusal.already_answered }
   marks = funder.marks_for_nothing_works(has_effect: @world.truth.effect is not none)
-  @report = Report { verdicts: [], marks, truth: @world.truth }
+  @report = @report_with([], marks)
+}
+
+fn Round.report_with(self, verdicts: [Verdict], marks: Marks) -> Report {
+  Report { verdicts, marks, truth: @world.truth, glances: recap.glances(@world, @tried.keys()) }
 }

@@ -29,6 +29,15 @@ pub fn Slice.overlaps(self, other: Slice) -> Bool {
   })
 }
 
+// Whether everyone who could be in this slice is in the other too.
+pub fn Slice.is_within(self, other: Slice) -> Bool {
+  claim every person: Person {
+    if result and @has(person) { other.has(person) }
+  }
+
+  Trait.all.all(trait => other.level(trait) is none or @level(trait) == other.level(trait))
+}
+
 // Moves one trait to its next level. The levels form a ring, with "any" between the last and first.
 pub fn Slice.stepped(self, trait: Trait, direction: Direction) -> Slice {
   last = level_count - 1

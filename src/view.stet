@@ -5,6 +5,7 @@ import ./browse_screen
 import ./funder_screen
 import ./look
 import ./people_screen
+import ./recap_screen
 
 // This runs again after every key, so change the state only inside a handler.
 pub fn show(edit app: App) {
@@ -17,6 +18,7 @@ pub fn show(edit app: App) {
       funder_screen.confirm(edit app, answer)
     }
     :verdicts(opened) => funder_screen.show(edit app, opened)
+    :recap => recap_screen.show(edit app)
   }
 
   if ui.is_pressed(:char('q')) { ui.quit() }

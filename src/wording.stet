@@ -35,6 +35,11 @@ pub fn boast(charity: Charity, headline: Headline) -> Text {
   "“With our help, {who} are {points(headline.lead)} more likely to {goal}!”"
 }
 
+// Such as "Braver: 65+, Brill".
+pub fn claim_name(charity: Charity, headline: Headline) -> Text {
+  "{charity.measure(headline.measure).label}: {headline.slice.name()}"
+}
+
 pub fn marks(count: Int) -> Text { count.with_noun("mark", "marks") }
 
 pub fn points(count: Int) -> Text { count.with_noun("point", "points") }

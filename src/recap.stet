@@ -1,0 +1,34 @@
+// Looks back, knowing the truth, at every comparison that the player saw.
+import ./funder { Headline, judge }
+import ./people { Measure, measure_count }
+import ./slices { Slice }
+import ./world { World }
+
+// What one comparison turned out to be. All but `dull` had a star.
+pub type Glance =
+  | dull
+  | fluke
+  | repeated_fluke  // Only luck, but it would have held next year.
+  | real
+
+fn glance(world: World, slice: Slice, measure: Measure) -> Glance {
+  // The recap never finds anything real where nothing was planted.
+  claim if world.truth.effect is none { result is not :real }
+
+  headline = Headline.of(world.this_year, slice, measure) else return :dull
+  if not headline.seen.looks_impressive() { return :dull }
+  if world.truth.helps_within(slice, measure) { return :real }
+  if judge(headline, world.next_year).finding is :held { :repeated_fluke } else { :fluke }
+}
+
+// Each slice shows every measure, so it gives a glance at each, in the order they were tried.
+pub fn glances(world: World, tried: [Slice]) -> List<Glance> {
+  claim result.size == tried.size * measure_count
+
+  var all = List<Glance>()
+  for slice in tried {
+    for measure in 0..measure_count { all.push(glance(world, slice, measure)) }
+  }
+
+  all
+}

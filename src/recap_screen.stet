@@ -1,0 +1,112 @@
+// The end of a round: the truth, and how much slicing it took.
+import extra/term_ui as ui
+import extra/tui { Frame, Style }
+import ./app { App }
+import ./comparison { compare }
+import ./funder { Verdict }
+import ./look { glitter, good, line, muted, run, strong }
+import ./people { measure_count }
+import ./recap { Glance }
+import ./wording
+import ./world { Truth }
+
+pub fn show(edit app: App) {
+  report = app.report()
+  look.heading("What was really going on")
+  ui.column(padding: (1, 0), () => {
+    truth_rows(app, report.truth)
+    ui.label("")
+    for verdict in report.verdicts { claim_row(app, verdict, report.truth) }
+    if not report.verdicts.is_empty() { ui.label("") }
+  })
+
+  look.heading("Along the way")
+  ui.column(padding: (1, 0), () => slicing_rows(app.round.tried.size, report.glances))
+  ui.spacer()
+  look.key_hints([("q", "quit")])
+}
+
+fn truth_rows(app: App, truth: Truth) {
+  effect = truth.effect else return ui.text(
+    "Nothing. The help made no difference to anyone, and every lead that you saw was luck.",
+    style: strong,
+  )
+
+  who = wording.describe(effect.slice)
+  goal = app.charity.measure(effect.measure).goal
+  ui.text(
+    "Help really does make {who} {wording.points(effect.lift)} more likely to {goal}. It does nothing else.",
+    style: good,
+  )
+
+  seen = compare(app.round.this_year(), effect.slice, effect.measure)
+  opening = if app.round.tried.has(effect.slice) {
+    "You tried that slice"
+  } else {
+    "You never tried that slice"
+  }
+
+  line([run("{opening}: {look.both_rates(seen)}  "), look.lead_with_stars(seen)])
+}
+
+fn claim_row(app: App, verdict: Verdict, truth: Truth) {
+  headline = verdict.headline
+  has_held = verdict.finding is :held
+  nature = if not truth.helps_within(headline.slice, headline.measure) {
+    run(if has_held { "Lucky twice" } else { "Only luck" }, glitter)
+  } else if truth.effect is some(effect) and not headline.slice.is_within(effect.slice) {
+    run("Partly real", good)
+  } else {
+    run(if has_held { "Real" } else { "Real, but flopped" }, good)
+  }
+
+  line([run(nature.text.pad_end(19), nature.style), run(wording.claim_name(app.charity, headline))])
+}
+
+table mark(glance: Glance) -> (Str, Style) {
+  :dull                     => ("·", muted)
+  :fluke or :repeated_fluke => ("★", glitter)
+  :real                     => ("●", good)
+}
+
+fn slicing_rows(slice_count: Size, glances: [Glance]) {
+  ui.label(
+    "You tried {slice_count.with_noun("slice", "slices")}. On {measure_count} measures each, that's {glances.size} comparisons.",
+    style: strong,
+  )
+
+  flukes = glances.count(glance => glance is :fluke | :repeated_fluke)
+  repeats = glances.count(glance => glance is :repeated_fluke)
+  real = glances.count(glance => glance is :real)
+  legend_row(:dull, "{glances.count(glance => glance is :dull)} earned no star.")
+  legend_row(
+    :fluke,
+    "{flukes} looked impressive by pure luck. Of those, {repeats} would have held next year.",
+  )
+  if real > 0 {
+    legend_row(:real, "{real} looked impressive and had some of the real effect in them.")
+  }
+
+  ui.label("")
+  ui.canvas((edit frame) => draw_glances(edit frame, glances))
+}
+
+fn legend_row(glance: Glance, text: Str) {
+  (symbol, style) = mark(glance)
+  line([run("{symbol} ", style), run(text)])
+}
+
+// Draws a mark for each glance. If they don't all fit, the last row says how many are left.
+fn draw_glances(edit frame: Frame, glances: [Glance]) {
+  if frame.columns == 0 or frame.rows == 0 { return }
+  room = frame.columns * frame.rows
+  shown = if glances.size <= room { glances.size } else { room - frame.columns }
+  for index, glance in glances[..shown] {
+    (symbol, style) = mark(glance)
+    frame.put(index % frame.columns, index / frame.columns, symbol, style)
+  }
+
+  if shown < glances.size {
+    frame.put(0, frame.rows - 1, "and {glances.size - shown} more", muted)
+  }
+}

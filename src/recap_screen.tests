@@ -1,0 +1,43 @@
+import ./player { browsing, down, right }
+
+const claim_ashby_and_brill = "{down}{right}b{right}bs\r\r\r\r"
+
+test "the recap names the real effect, and says which claims had it" {
+  var player = browsing(has_effect: true)
+  screen = player.press(claim_ashby_and_brill)
+  expect screen.contains(
+    "Help really does make people in Ashby 20 points more likely to feel braver."
+  )
+  expect screen.contains("You tried that slice: 48% (48/100) v 30% (30/100) +18 ★★")
+  expect screen.contains("Real Braver: Ashby\nOnly luck Braver: Brill")
+}
+
+test "the recap counts the slices, and marks each comparison" {
+  var player = browsing(has_effect: true)
+  screen = player.press(claim_ashby_and_brill)
+  expect screen.contains("You tried 3 slices. On 3 measures each, that's 9 comparisons.")
+  expect screen.contains(
+    "· 7 earned no star.\n★ 1 looked impressive by pure luck. Of those, 0 would"
+  )
+  expect screen.contains("● 1 looked impressive and") and screen.contains("\n···●··★··\n")
+}
+
+test "a claim that held by luck is called that" {
+  var player = browsing(has_effect: false)
+  screen = player.press(claim_ashby_and_brill)
+  expect screen.contains("Nothing. The help made no difference")
+  expect screen.contains("Lucky twice Braver: Ashby") and screen.contains("Of those, 1 would")
+}
+
+test "a claim about more people than the effect reaches is partly real" {
+  var player = browsing(has_effect: true)
+  screen = player.press("bs\r\r\r")
+  expect screen.contains("You never tried that slice")
+    and screen.contains("Partly real Braver: Everyone")
+}
+
+test "marks that don't fit are counted" {
+  var frame = Frame.new((12, 2))
+  draw_glances(edit frame, List.filled(25, Glance.dull))
+  expect frame.text().lines() == ["············", "and 13 more"]
+}
