@@ -1,37 +1,30 @@
 // The state of the interface, and what the player can do to it.
-import random
-import ./charity { Charity }
+import ./game { Game }
 import ./people { Measure, Trait, measure_count }
-import ./round { Refusal, Report, Round }
+import ./round { Refusal, Report }
 import ./slices { Direction }
-import ./world { World }
 
 pub type Answer = claims | nothing_works
 
 pub type Screen =
+  | briefing
   | browse
   | people(selected_row: Size)
   | confirm(Answer)
   | verdicts(opened: Size)  // Next year's results are opened one claim at a time.
   | recap
+  | career
 
 pub data App {
-  charity: Charity,
-  round: Round,
-  screen: Screen = :browse,
+  game: Game,
+  screen: Screen = :briefing,
   trait: Trait = :age,
   measure: Measure = 0,
   // Why the last key did nothing.
   refusal: Refusal? = none,
 }
 
-pub fn App.new(seed: Int) -> App {
-  var rng = random.new(seed)
-  App {
-    charity: Charity.all[rng.below(Charity.all.size)],
-    round: Round.new(World.draw(edit rng, has_effect: false)),
-  }
-}
+pub fn App.new(seed: Int) -> App { App { game: Game.new(seed) } }
 
 pub fn App.move_trait(edit self, rows: Int) {
   @trait = Trait.all[(Int(@trait) + rows).floor_mod(Trait.all.size)]
@@ -42,29 +35,29 @@ pub fn App.move_measure(edit self, rows: Int) {
 }
 
 pub fn App.step_level(edit self, direction: Direction) {
-  @round.look_at(@round.slice.stepped(@trait, direction))
+  @game.round.look_at(@game.round.slice.stepped(@trait, direction))
 }
 
 pub fn App.toggle_bookmark(edit self) {
-  @round.toggle_bookmark(@measure) catch refusal { @refusal = refusal }
+  @game.round.toggle_bookmark(@measure) catch refusal { @refusal = refusal }
 }
 
 pub fn App.go_to_bookmark(edit self, index: Size) {
-  headline = @round.bookmarks.get(index) else return
+  headline = @game.round.bookmarks.get(index) else return
   (slice, measure) = (headline.slice, headline.measure)
-  @round.look_at(slice)
+  @game.round.look_at(slice)
   @measure = measure
 }
 
 pub fn App.ask_to_send_claims(edit self) {
-  if @round.bookmarks.is_empty() { @refusal = :no_claims } else { @screen = :confirm(:claims) }
+  if @game.round.bookmarks.is_empty() { @refusal = :no_claims } else { @screen = :confirm(:claims) }
 }
 
 pub fn App.send(edit self, answer: Answer) {
   {
     match answer {
-      :claims => @round.send_claims()
-      :nothing_works => @round.declare_nothing_works()
+      :claims => @game.round.send_claims()
+      :nothing_works => @game.round.declare_nothing_works()
     }
   } catch refusal {
     panic("an answer was confirmed that can't be sent: {refusal.message}")
@@ -74,4 +67,12 @@ pub fn App.send(edit self, answer: Answer) {
 }
 
 // Only for the screens that follow the answer.
-pub fn App.report(self) -> read Report { @round.report else panic("the round has no answer yet") }
+pub fn App.report(self) -> read Report {
+  @game.round.report else panic("the round has no answer yet")
+}
+
+pub fn App.finish_round(edit self) {
+  @game.finish_round()
+  @screen = if @game.is_over() { :career } else { :briefing }
+  (@trait, @measure) = (:age, 0)
+}

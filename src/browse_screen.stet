@@ -13,11 +13,13 @@ import ./wording
 const choice_width = 13
 
 pub fn show(edit app: App) {
-  look.heading("Who counts?  {app.round.tried.size.with_noun("slice", "slices")} tried")
-  for trait in Trait.all { trait_row(app.round, trait, is_selected: trait == app.trait) }
+  look.heading("Who counts?  {app.game.round.tried.size.with_noun("slice", "slices")} tried")
+  for trait in Trait.all {
+    trait_row(app.game.round, trait, is_selected: trait == app.trait)
+  }
 
-  year = app.round.this_year()
-  in_slice = year.count(person => app.round.slice.has(person))
+  year = app.game.round.this_year()
+  in_slice = year.count(person => app.game.round.slice.has(person))
   look.heading("This year: {in_slice} of {year.size} people")
   for measure in 0..measure_count { measure_rows(app, measure) }
   ui.column(height: :fixed(2), padding: (1, 0), () => draft_headline(app))
@@ -27,7 +29,7 @@ pub fn show(edit app: App) {
 
   ui.spacer()
   if app.refusal is some(refusal) { ui.label(" {refusal.message}", style: look.bad) }
-  is_bookmarked = app.round.find_bookmark(app.measure) is not none
+  is_bookmarked = app.game.round.find_bookmark(app.measure) is not none
   look.key_hints([
     ("↑↓", "trait"),
     ("←→", "narrow"),
@@ -58,7 +60,7 @@ fn handle_keys(edit app: App) {
   if ui.is_pressed(:right) { app.step_level(:forward) }
   if ui.is_pressed(:tab) { app.move_measure(1) }
   if ui.is_pressed(:tab, mods: :shift) { app.move_measure(-1) }
-  if ui.is_pressed(:char('c')) { app.round.look_at(everyone) }
+  if ui.is_pressed(:char('c')) { app.game.round.look_at(everyone) }
   if ui.is_pressed(:char('t')) { app.screen = :people(0) }
   if ui.is_pressed(:char('b')) or ui.is_pressed(:char(' ')) { app.toggle_bookmark() }
   if ui.is_pressed(:char('s')) { app.ask_to_send_claims() }
@@ -108,8 +110,8 @@ fn most_stars(round: Round, slice: Slice) -> Size {
 }
 
 fn measure_rows(app: App, measure: Measure) {
-  results = compare(app.round.this_year(), app.round.slice, measure)
-  title = row_title(app.charity.measure(measure).label, is_selected: measure == app.measure)
+  results = compare(app.game.round.this_year(), app.game.round.slice, measure)
+  title = row_title(app.game.charity().measure(measure).label, is_selected: measure == app.measure)
   helped = look.rate_bar(results.helped, Style { color: :green })
   line([title, run(" helped   ")] + helped + [look.lead_with_stars(results)])
   line(
@@ -119,24 +121,25 @@ fn measure_rows(app: App, measure: Measure) {
 }
 
 fn draft_headline(app: App) {
-  headline = Headline.of(app.round.this_year(), app.round.slice, app.measure) else return ui.text(
-    "Nothing to boast of on this measure. Perhaps a different slice?",
-    style: muted,
-  )
+  headline = Headline.of(app.game.round.this_year(), app.game.round.slice, app.measure)
+    else return ui.text(
+      "Nothing to boast of on this measure. Perhaps a different slice?",
+      style: muted,
+    )
 
   style = if headline.seen.looks_impressive() { glitter } else { plain }
-  ui.text(wording.boast(app.charity, headline), style: Style { ..style, italic: true })
+  ui.text(wording.boast(app.game.charity(), headline), style: Style { ..style, italic: true })
 }
 
 // The slice's name comes last, since it's the only part that may be cut short.
 fn bookmark_row(app: App, index: Size) {
   headline =
-    app.round.bookmarks.get(index) else return ui.label("   {index + 1} (empty)", style: muted)
-  is_current = app.round.find_bookmark(app.measure) == index
+    app.game.round.bookmarks.get(index) else return ui.label("   {index + 1} (empty)", style: muted)
+  is_current = app.game.round.find_bookmark(app.measure) == index
   line([
     if is_current { run(" ▸ {index + 1} ", accent) } else { run("   {index + 1} ") },
     look.lead_with_stars(headline.seen),
     run("  {look.both_rates(headline.seen)}  ", muted),
-    run(wording.claim_name(app.charity, headline)),
+    run(wording.claim_name(app.game.charity(), headline)),
   ])
 }

@@ -30,9 +30,9 @@ pub fn confirm(edit app: App, answer: Answer) {
 }
 
 fn list_stakes(app: App) {
-  for headline in app.round.bookmarks {
+  for headline in app.game.round.bookmarks {
     ui.column(() => {
-      ui.text(wording.boast(app.charity, headline), style: strong)
+      ui.text(wording.boast(app.game.charity(), headline), style: strong)
       line([
         run("{look.both_rates(headline.seen)}  ", muted),
         run("{wording.marks(headline.worth())} if it holds", glitter),
@@ -47,11 +47,11 @@ fn list_stakes(app: App) {
 pub fn show(edit app: App, opened: Size) {
   report = app.report()
   is_finished = opened == report.verdicts.size
-  look.heading("A year later, the funder checks with {app.round.this_year().size} new people")
+  look.heading("A year later, the funder checks with {app.game.round.this_year().size} new people")
   ui.column(gap: 1, padding: (1, 0), () => {
     if report.verdicts.is_empty() { reply_to_nothing_works(report) }
     for index, verdict in report.verdicts {
-      ui.column(() => verdict_rows(app.charity, verdict, is_open: index < opened))
+      ui.column(() => verdict_rows(app.game.charity(), verdict, is_open: index < opened))
     }
 
     if is_finished { marks_row(report) }

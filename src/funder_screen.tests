@@ -13,7 +13,7 @@ test "the stakes are shown before sending, and Esc goes back" {
   expect screen.contains("48% (48/100) v 30% (30/100) 90 marks if it holds")
   expect screen.contains("80% (8/10) v 20% (2/10) 100 marks if it holds")
   expect not player.press("{right}b{escape}").contains("Send the proposal?")
-  expect player.app.round.report is none and player.app.round.tried.size == 3
+  expect player.app.game.round.report is none and player.app.game.round.tried.size == 3
 }
 
 test "next year's results are opened one at a time, and then marked" {
@@ -22,7 +22,7 @@ test "next year's results are opened one at a time, and then marked" {
 
   first = player.press("\r")
   expect first.contains("Next year helped 52% (52/100) no help 31% (31/100) +21 ★★\nHELD")
-  expect first.count("(sealed)") == 1 and not first.contains("marks")
+  expect first.count("(sealed)") == 1 and not first.contains("of 100 marks")
 
   second = player.press("\r")
   expect second.contains("Next year helped 30% (3/10) no help 40% (4/10) -10\nFLOPPED")

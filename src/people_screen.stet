@@ -6,9 +6,9 @@ import ./look
 import ./people { Person, Trait, measure_count }
 
 pub fn show(edit app: App, selected_row: Size) {
-  rows = app.round.this_year().filter(person => app.round.slice.has(person))
-  look.heading("{app.round.slice.name()}: {rows.size.with_noun("person", "people")}")
-  app.screen = :people(participant_table(app.charity, rows, selected_row))
+  rows = app.game.round.this_year().filter(person => app.game.round.slice.has(person))
+  look.heading("{app.game.round.slice.name()}: {rows.size.with_noun("person", "people")}")
+  app.screen = :people(participant_table(app.game.charity(), rows, selected_row))
 
   look.key_hints([("↑↓ PgUp PgDn", "scroll"), ("t", "back"), ("q", "quit")])
   if ui.is_pressed(:char('t')) or ui.is_pressed(:escape) { app.screen = :browse }

@@ -11,13 +11,19 @@ pub const right = "\x1b[C"
 pub const left = "\x1b[D"
 pub const escape = "\x1b"
 
+// This game starts at the choir.
+const choir_seed = 1
+
 pub data Player { app: App, session: ui.Session }
 
 pub fn Player.new(take app: App) -> Player { Player { app, session: ui.Session.new((80, 24)) } }
 
 // Starts on the browsing screen of the hand-made world.
 pub fn browsing(has_effect: Bool = true) -> Player {
-  Player.new(App { charity: :choir, round: Round.new(sample_world(has_effect)) })
+  var app = App.new(choir_seed)
+  app.game.round = Round.new(sample_world(has_effect))
+  app.screen = :browse
+  Player.new(app)
 }
 
 // Returns the screen after these keys, with each run of spaces cut to one.

@@ -21,9 +21,10 @@ pub fn show(edit app: App) {
   })
 
   look.heading("Along the way")
-  ui.column(padding: (1, 0), () => slicing_rows(app.round.tried.size, report.glances))
+  ui.column(padding: (1, 0), () => slicing_rows(app.game.round.tried.size, report.glances))
   ui.spacer()
-  look.key_hints([("q", "quit")])
+  look.key_hints([("Enter", "carry on"), ("q", "quit")])
+  if ui.is_pressed(:enter) { app.finish_round() }
 }
 
 fn truth_rows(app: App, truth: Truth) {
@@ -33,14 +34,14 @@ fn truth_rows(app: App, truth: Truth) {
   )
 
   who = wording.describe(effect.slice)
-  goal = app.charity.measure(effect.measure).goal
+  goal = app.game.charity().measure(effect.measure).goal
   ui.text(
     "Help really does make {who} {wording.points(effect.lift)} more likely to {goal}. It does nothing else.",
     style: good,
   )
 
-  seen = compare(app.round.this_year(), effect.slice, effect.measure)
-  opening = if app.round.tried.has(effect.slice) {
+  seen = compare(app.game.round.this_year(), effect.slice, effect.measure)
+  opening = if app.game.round.tried.has(effect.slice) {
     "You tried that slice"
   } else {
     "You never tried that slice"
@@ -60,7 +61,10 @@ fn claim_row(app: App, verdict: Verdict, truth: Truth) {
     run(if has_held { "Real" } else { "Real, but flopped" }, good)
   }
 
-  line([run(nature.text.pad_end(19), nature.style), run(wording.claim_name(app.charity, headline))])
+  line([
+    run(nature.text.pad_end(19), nature.style),
+    run(wording.claim_name(app.game.charity(), headline)),
+  ])
 }
 
 table mark(glance: Glance) -> (Str, Style) {

@@ -1,0 +1,59 @@
+// The end of the game: each round's marks, and what the player has become.
+import extra/term_ui as ui
+import ./app { App }
+import ./funder { full_marks }
+import ./game { PastRound, round_count }
+import ./look { accent, glitter, muted, strong }
+
+table reputation(marks: Int) -> (Str, Str) {
+  450..=500 => ("Funder's Darling", "Your numbers are flattering and, disturbingly, true.")
+  350..=449 => ("Trusted Pair of Hands", "You can usually tell a finding from a fluke.")
+  200..=349 => ("Hopeful Applicant", "A stopped clock would have done about as well.")
+  100..=199 => ("Cherry Picker", "Such lovely numbers. Such a pity about next year.")
+  else      => ("Data Torturer", "The data confessed to everything, and retracted it all.")
+}
+
+pub fn show(app: App) {
+  game = app.game
+  look.heading("Your career")
+  ui.column(gap: 1, padding: (3, 1), () => {
+    ui.column(() => {
+      ui.label(columns("Charity", "Truth", "You said", "Slices", "Marks"), style: muted)
+      for past in game.past { ui.label(round_row(past)) }
+    })
+
+    slice_count = game.past.sum(past => Int(past.slice_count))
+    ui.label(
+      "{game.marks()} of {round_count * full_marks} marks, after trying {slice_count} slices.",
+      style: strong,
+    )
+
+    (title, remark) = reputation(game.marks())
+    ui.column(() => {
+      ui.label("★ {title}", style: glitter)
+      ui.text(remark, style: accent)
+    })
+
+    ui.text("To give a friend the same five rounds, have them add --seed {game.seed}", style: muted)
+  })
+
+  ui.spacer()
+  look.key_hints([("q", "quit")])
+}
+
+fn round_row(past: PastRound) -> Text {
+  verdicts = past.report.verdicts
+  held = verdicts.size - funder.flop_count(verdicts)
+  said = if verdicts.is_empty() {
+    "nothing works"
+  } else {
+    "{verdicts.size.with_noun("claim", "claims")}, {held} held"
+  }
+
+  truth = if past.report.truth.effect is none { "only luck" } else { "real effect" }
+  columns(past.charity.title, truth, said, "{past.slice_count}", "{past.report.marks}")
+}
+
+fn columns(charity: Str, truth: Str, said: Str, slices: Str, marks: Str) -> Text {
+  "{charity.pad_end(21)}{truth.pad_end(14)}{said.pad_end(18)}{slices.pad_start(7)}{marks.pad_start(8)}"
+}

@@ -1,0 +1,53 @@
+import ./people { Person }
+import ./samples { in_town }
+
+fn after_denying_everything(seed: Int) -> Game {
+  var game = Game.new(seed)
+  while not game.is_over() {
+    game.round.declare_nothing_works()
+    game.finish_round()
+  }
+
+  game
+}
+
+test "a game visits five charities, and has both luck and a real effect" {
+  game = after_denying_everything(each(0, 1, 2, 3, -1, Int.max_value(), Int.min_value()))
+  expect Set.of(game.past.map(past => past.charity)).size == 5
+
+  luck_rounds = game.past.count(past => past.report.truth.effect is none)
+  expect 1 <= luck_rounds <= 4
+  expect game.marks() == 100 * luck_rounds
+}
+
+test "each round is as likely to be real as to be luck" {
+  var rng = random.new(1)
+  plans = List.filled_by(2000, _ => plan_effects(edit rng))
+  for index in 0..round_count { expect 900 <= plans.count(plan => plan[index]) <= 1100 }
+}
+
+test "no two rounds have the same people" {
+  var game = Game.new(3), years = List<List<Person>>()
+  while not game.is_over() {
+    expect not years.has(game.round.this_year())
+    years.push(game.round.this_year())
+    game.round.declare_nothing_works()
+    game.finish_round()
+  }
+}
+
+test "how a round is played makes no difference to the next" {
+  var idle = Game.new(3), busy = Game.new(3)
+  idle.round.declare_nothing_works()
+  for town in 0..4 {
+    busy.round.look_at(in_town(town))
+    for measure in 0..3 {
+      busy.round.toggle_bookmark(measure) catch :no_lead | :no_room {}
+    }
+  }
+
+  busy.round.send_claims()
+  idle.finish_round()
+  busy.finish_round()
+  expect idle.round == busy.round
+}
