@@ -10,6 +10,7 @@ pub type Screen =
   | briefing
   | browse
   | people(selected_row: Size)
+  | help
   | confirm(Answer)
   | verdicts(opened: Size)  // Next year's results are opened one claim at a time.
   | recap

@@ -42,6 +42,7 @@ pub fn show(edit app: App) {
     ("b", if is_bookmarked { "drop claim" } else { "bookmark" }),
     ("s", "send proposal"),
     ("n", "nothing works"),
+    ("?", "help"),
     ("q", "quit"),
   ])
   handle_keys(edit app)
@@ -62,6 +63,7 @@ fn handle_keys(edit app: App) {
   if ui.is_pressed(:tab, mods: :shift) { app.move_measure(-1) }
   if ui.is_pressed(:char('c')) { app.game.round.look_at(everyone) }
   if ui.is_pressed(:char('t')) { app.screen = :people(0) }
+  if ui.is_pressed(:char('?')) { app.screen = :help }
   if ui.is_pressed(:char('b')) or ui.is_pressed(:char(' ')) { app.toggle_bookmark() }
   if ui.is_pressed(:char('s')) { app.ask_to_send_claims() }
   if ui.is_pressed(:char('n')) { app.screen = :confirm(:nothing_works) }

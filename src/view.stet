@@ -6,17 +6,35 @@ import ./browse_screen
 import ./career_screen
 import ./funder_screen
 import ./game { Game, round_count }
+import ./help_screen
 import ./look
 import ./people_screen
 import ./recap_screen
 
+// In a smaller window, a percentage could be cut off from its counts.
+const min_columns = 80
+const min_rows = 24
+
 // This runs again after every key, so change the state only inside a handler.
 pub fn show(edit app: App) {
+  ui.with_size((columns, rows) => {
+    if columns >= min_columns and rows >= min_rows {
+      show_screen(edit app)
+    } else {
+      ui.text("Please make this window at least {min_columns} by {min_rows}, or press q to quit.")
+    }
+  })
+
+  if ui.is_pressed(:char('q')) { ui.quit() }
+}
+
+fn show_screen(edit app: App) {
   title_bar(app.game)
   match app.screen {
     :briefing => briefing_screen.show(edit app)
     :browse => browse_screen.show(edit app)
     :people(selected_row) => people_screen.show(edit app, selected_row)
+    :help => help_screen.show(edit app)
     :confirm(answer) => {
       browse_screen.show(edit app)
       funder_screen.confirm(edit app, answer)
@@ -25,8 +43,6 @@ pub fn show(edit app: App) {
     :recap => recap_screen.show(edit app)
     :career => career_screen.show(app)
   }
-
-  if ui.is_pressed(:char('q')) { ui.quit() }
 }
 
 fn title_bar(game: Game) {
