@@ -8,25 +8,30 @@ import ./look { bad, glitter, good, line, muted, run, strong }
 import ./round { Report }
 import ./wording
 
+const nothing_works_letter = "“We looked carefully, and we can't honestly say that anything works.”"
+
+// This isn't a dialog, which could cover a percentage's counts and leave the percentage showing.
 pub fn confirm(edit app: App, answer: Answer) {
-  title = match answer {
+  look.heading(match answer {
     :claims => "Send the proposal?"
     :nothing_works => "Tell the funder that nothing works?"
-  }
+  })
 
-  ui.dialog("confirm", title, width: :fixed(76), gap: 1, () => {
-    match answer {
-      :claims => list_stakes(app)
-      :nothing_works => ui.text(
-        "This earns {full_marks} marks if the help really does nothing, and none if you've missed a real effect. No bookmarks are sent."
+  ui.column(gap: 1, padding: (1, 1), () => match answer {
+    :claims => list_stakes(app)
+    :nothing_works => {
+      ui.label(nothing_works_letter, style: strong)
+      ui.text(
+        "This earns {full_marks} marks if the help really does nothing, and none if you've "
+          + "missed a real effect. No bookmarks are sent."
       )
     }
-
-    look.key_hints([("Enter", "send it"), ("Esc", "keep looking")])
-    if ui.is_pressed(:enter) or ui.is_pressed(:char('y')) { app.send(answer) }
-    if ui.is_pressed(:escape) or ui.is_pressed(:char('n')) { app.screen = :browse }
-    if ui.is_pressed(:char('q')) { ui.quit() }
   })
+
+  ui.spacer()
+  look.key_hints([("Enter", "send it"), ("Esc", "keep looking"), ("q", "quit")])
+  if ui.is_pressed(:enter) { app.send(answer) }
+  if ui.is_pressed(:escape) { app.screen = :browse }
 }
 
 fn list_stakes(app: App) {
@@ -68,8 +73,7 @@ pub fn show(edit app: App, opened: Size) {
 }
 
 fn reply_to_nothing_works(report: Report) {
-  ui.label("")
-  ui.label("“We looked carefully, and we can't honestly say that anything works.”", style: strong)
+  ui.label(nothing_works_letter, style: strong)
   if report.truth.effect is none {
     ui.text("The funder has your letter framed. You were right: it was all luck.", style: good)
   } else {

@@ -35,10 +35,7 @@ fn show_screen(edit app: App) {
     :browse => browse_screen.show(edit app)
     :people(selected_row) => people_screen.show(edit app, selected_row)
     :help => help_screen.show(edit app)
-    :confirm(answer) => {
-      browse_screen.show(edit app)
-      funder_screen.confirm(edit app, answer)
-    }
+    :confirm(answer) => funder_screen.confirm(edit app, answer)
     :verdicts(opened) => funder_screen.show(edit app, opened)
     :recap => recap_screen.show(edit app)
     :career => career_screen.show(app)

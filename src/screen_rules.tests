@@ -1,0 +1,74 @@
+// The rules in NOTES.md, checked on whatever the screen shows while keys are pressed at random.
+import ./app { App }
+import ./player { Player, browsing, down, escape, left, right, up }
+import ./round { Round }
+import ./samples { sample_world }
+import ./world { World }
+
+// Bookmarks and Enter come up more often, so that a short run reaches the funder.
+const keys: List<Text> =
+  [up, down, left, right, right, escape] + "\tbbbct?123ssn\r\r\r\r".char_list().map(key => "{key}")
+
+type Presses = List<u8> where it.size <= 60
+
+// Checks that each "%" is in text like "45% (27/60)", whose numbers agree.
+fn expect_exact_counts(screen: Str) {
+  parts = screen.split('%').list()
+  for index in 1..parts.size {
+    percent = parts[index - 1].words().last()?.to_int() else panic("no percentage in {screen}")
+    (inside, some(_)) = parts[index].trim_prefix(" (").cut(')') else panic("no counts in {screen}")
+    [some(successes), some(total)] = inside.split('/').map(count => count.to_int())[..] else {
+      panic("no counts in {screen}")
+    }
+
+    expect percent == (100.0 * F64(successes) / F64(total)).round().to_int()
+  }
+}
+
+test "every percentage has its counts, whatever is pressed" (
+  seed: u8,
+  presses: Presses,
+  extra_columns: u8,
+) {
+  var player = Player.new(App.new(seed))
+  player.session.resize((80 + Int(extra_columns), 24))
+  expect_exact_counts(player.press("\r"))
+  for press in presses { expect_exact_counts(player.press(keys[press % keys.size])) }
+}
+
+test "every percentage has its counts, from a full proposal to the recap" {
+  var player = browsing()
+  player.session.resize((each(80, 100, 130, 150, 200), 24))
+  for step in ["{down}{right}b{right}b{right}b", "n", escape, "s", "\r", "\r", "\r", "\r", "\r"] {
+    expect_exact_counts(player.press(step))
+  }
+}
+
+test "until the answer is sent, no screen depends on the truth or on next year" (presses: Presses) {
+  var real = browsing(has_effect: true), luck = browsing()
+  luck.app.game.round = Round.new(World { ..sample_world(has_effect: false), next_year: [] })
+  for press in presses {
+    key = keys[press % keys.size]
+    screens = (real.press(key), luck.press(key))
+    if real.app.game.round.report is not none { return }
+    expect screens.0 == screens.1
+  }
+}
+
+test "the recap counts the different slices that were on the screen" (seed: u8, presses: Presses) {
+  var player = Player.new(App.new(seed)), seen = Set<List<Text>>()
+  seen.add(chosen_levels(player.press("\r")))
+  for press in presses {
+    key = keys[press % keys.size]
+    if key == "\r" { continue }  // It could send an answer.
+    screen = player.press(key)
+    if screen.contains("Who counts?") { seen.add(chosen_levels(screen)) }
+  }
+
+  expect player.press("{escape}n\r\r").contains("You tried {seen.size} slice")
+}
+
+// The names that are in square brackets.
+fn chosen_levels(screen: Str) -> List<Text> {
+  screen.split('[').list()[1..].map(part => Text(part.cut(']').0))
+}
