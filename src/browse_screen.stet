@@ -88,8 +88,7 @@ fn trait_row(round: Round, trait: Trait, is_selected: Bool) {
 // One of a trait's levels. It shows the stars that it gave only if that slice has been tried, so
 // that every result that the player sees is counted in the recap.
 fn choice(round: Round, trait: Trait, level: Level?, is_in_selected_row: Bool) -> Run {
-  var slice = round.slice
-  slice.levels[Int(trait)] = level
+  slice = round.slice.with_level(trait, level)
   name = if level is some(index) { trait.levels[index] } else { "Any" }
   if slice == round.slice {
     return run(padded("[{name}]"), if is_in_selected_row { accent } else { strong })

@@ -38,18 +38,22 @@ pub fn Slice.is_within(self, other: Slice) -> Bool {
   Trait.all.all(trait => other.level(trait) is none or @level(trait) == other.level(trait))
 }
 
+pub fn Slice.with_level(self, trait: Trait, level: Level?) -> Slice {
+  var slice = self
+  slice.levels[Int(trait)] = level
+  slice
+}
+
 // Moves one trait to its next level. The levels form a ring, with "any" between the last and first.
 pub fn Slice.stepped(self, trait: Trait, direction: Direction) -> Slice {
-  last = level_count - 1
-  var slice = self
-  slice.levels[Int(trait)] = match (@level(trait), direction) {
+  next: Level? = match (@level(trait), direction) {
     (none, :forward) => 0
-    (none, :back) => last
+    (none, :back) => level_count - 1
     (some(level), :forward) => Level.of(level + 1)
     (some(level), :back) => Level.of(level - 1)
   }
 
-  slice
+  @with_level(trait, next)
 }
 
 // A short name, such as "65+, Brill, Cat".

@@ -63,7 +63,7 @@ fn draw_effect(edit rng: Rng) -> Effect {
   (trait_count, lift) = if rng.below(3) == 0 { (2, narrow_lift) } else { (1, broad_lift) }
   var slice = everyone
   for trait in rng.sample(Trait.all, trait_count) {
-    slice.levels[Int(trait)] = Level(rng.below(level_count))
+    slice = slice.with_level(trait, Level(rng.below(level_count)))
   }
 
   Effect { slice, measure: Measure(rng.below(measure_count)), lift }
