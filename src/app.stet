@@ -25,6 +25,9 @@ pub data App {
   refusal: Refusal? = none,
 }
 
+// It's short enough to pass on to a friend.
+pub fn random_seed() -> Int { Random.below(1_000_000) }
+
 pub fn App.new(seed: Int) -> App { App { game: Game.new(seed) } }
 
 pub fn App.move_trait(edit self, rows: Int) {

@@ -1,6 +1,6 @@
 // The end of the game: each round's marks, and what the player has become.
 import extra/term_ui as ui
-import ./app { App }
+import ./app { App, random_seed }
 import ./funder { full_marks }
 import ./game { PastRound, round_count }
 import ./look { accent, glitter, muted, strong }
@@ -13,7 +13,7 @@ table reputation(marks: Int) -> (Str, Str) {
   else      => ("Data Torturer", "The data confessed to everything, and retracted it all.")
 }
 
-pub fn show(app: App) {
+pub fn show(edit app: App) {
   game = app.game
   look.heading("Your career")
   ui.column(gap: 1, padding: (3, 1), () => {
@@ -38,7 +38,8 @@ pub fn show(app: App) {
   })
 
   ui.spacer()
-  look.key_hints([("q", "quit")])
+  look.key_hints([("p", "play again"), ("q", "quit")])
+  if ui.is_pressed(:char('p')) { app = App.new(random_seed()) }
 }
 
 fn round_row(past: PastRound) -> Text {

@@ -6,7 +6,7 @@ import io
 import screen_io { ScreenIo }
 import terminal
 import extra/term_ui as ui
-import ./app { App }
+import ./app { App, random_seed }
 import ./view
 
 // Find a Flattering Number: slice a charity's results until something looks impressive, and then
@@ -15,16 +15,16 @@ data Options is cli.Cli {
   seed: Int?,  // play the game that has this number, instead of a random one
 }
 
-// A random game's number is short enough to pass on to a friend.
-const random_seed_count = 1_000_000
-
 // How long the program has to finish after a signal such as SIGTERM.
 const time_to_stop = 5s
+
+// The game has no use for Alt or the mouse. Without Alt, a key that closely follows Esc isn't lost.
+const screen_options = ui.Options { uses_mouse: false, uses_alt: false }
 
 // Takes over the terminal, runs the view until it ends, and then puts the terminal back.
 fn run_on_screen(edit app: App) -> ui.Ending {
   (ending, received) = terminal.full_screen(time_to_stop, screen => with ScreenIo = screen.io() {
-    ui.run(edit app, (edit draft, edit provider) => with ui.View = edit provider {
+    ui.run(edit app, screen_options, (edit draft, edit provider) => with ui.View = edit provider {
       view.show(edit draft)
     })
   })
@@ -36,7 +36,7 @@ fn run_on_screen(edit app: App) -> ui.Ending {
 
 fn main() -> u8 {
   options = cli.read<Options>("flattering") catch e { return cli.report(e) }
-  var app = App.new(options.seed else Random.below(random_seed_count))
+  var app = App.new(options.seed else random_seed())
   ending = run_on_screen(edit app) catch e {
     return io.report(1, "flattering: can't use the terminal: {e}")
   }

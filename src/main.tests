@@ -35,3 +35,16 @@ test "it says so if there's no terminal" {
   Terminal.attached = false
   expect main() == 1 and Log.lines.any(line => line.contains("can't use the terminal"))
 }
+
+test "--seed chooses the game" {
+  run_as_written()
+  Env.arguments = ["--seed", "5"]
+  Stdin.after(1s, "q")
+  expect main() == 0 and Stdout.out.contains("Cold Comfort")
+}
+
+test "a seed has to be a number" {
+  Env.arguments = ["--seed", "lucky"]
+  Stdin.after(1s, "q")
+  expect main() == 2
+}

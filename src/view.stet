@@ -38,7 +38,7 @@ fn show_screen(edit app: App) {
     :confirm(answer) => funder_screen.confirm(edit app, answer)
     :verdicts(opened) => funder_screen.show(edit app, opened)
     :recap => recap_screen.show(edit app)
-    :career => career_screen.show(app)
+    :career => career_screen.show(edit app)
   }
 }
 

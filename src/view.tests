@@ -46,3 +46,11 @@ test "a window of any size can be drawn" (columns: u8, rows: u8) {
   player.session.resize((Int(columns), Int(rows)))
   _ = player.press("")
 }
+
+test "p starts a new game from the career screen, and Enter doesn't skip it" {
+  var player = Player.new(App.new(3))
+  expect player.press("\rn\r\r\r".repeat(5) + "\r\r").contains("Your career")
+  Random.below.answer_next(42)
+  expect player.press("p").contains("Round 1 of 5 · 0 marks so far")
+  expect player.app.game.seed == 42
+}
