@@ -91,15 +91,17 @@ fn choice(round: Round, trait: Trait, level: Level?, is_in_selected_row: Bool) -
   slice = round.slice.with_level(trait, level)
   name = if level is some(index) { trait.levels[index] } else { "Any" }
   if slice == round.slice {
-    return run(padded("[{name}]"), if is_in_selected_row { accent } else { strong })
+    style = if is_in_selected_row { accent } else if level is none { plain } else { look.good }
+    return run("[{name}]".pad_end(choice_width), style)
   }
 
-  if not round.tried.has(slice) { return run(padded(" {name}")) }
+  if not round.tried.has(slice) { return run(" {name}".pad_end(choice_width)) }
   stars = most_stars(round, slice)
-  run(padded(" {name}{wording.stars(stars)}"), if stars > 0 { glitter } else { muted })
+  run(
+    " {name}{wording.stars(stars)}".pad_end(choice_width),
+    if stars > 0 { glitter } else { muted },
+  )
 }
-
-fn padded(text: Str) -> Text { text + " ".repeat(choice_width - text.char_count()) }
 
 fn most_stars(round: Round, slice: Slice) -> Size {
   var most: Size = 0

@@ -51,9 +51,9 @@ pub fn rate_bar(rate: Rate, style: Style) -> List<Run> {
 // Both percentages, with their counts.
 pub fn both_rates(results: Comparison) -> Text { "{results.helped} v {results.others}" }
 
-// Such as "+18 ★★".
+// Such as "+18 ★★", padded so that what follows lines up.
 pub fn lead_with_stars(results: Comparison) -> Run {
-  lead = results.lead() else return run("no match", muted)
+  lead = results.lead() else return run("too few", muted)
   style = if results.looks_impressive() { glitter } else if lead > 0 { plain } else { muted }
-  run("{wording.signed(lead)} {wording.stars(results.stars())}", style)
+  run("{wording.signed(lead).pad_start(3)} {wording.stars(results.stars()).pad_end(3)}", style)
 }

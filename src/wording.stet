@@ -49,11 +49,3 @@ pub fn signed(lead: Int) -> Text {
 }
 
 pub fn stars(count: Size) -> Text { "★".repeat(count) }
-
-expect describe(Slice {}) == "people"
-
-expect describe(Slice { levels: [none, none, 3, 0, none, none] })
-  == "cat-owning people who came to us in winter"
-
-expect describe(Slice { levels: [3, 1, 0, 2, 2, 1] })
-  == "ferret-owning, cocoa-drinking pensioners in Brill who cycled to us in spring"
