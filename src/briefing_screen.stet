@@ -10,7 +10,7 @@ pub fn show(edit app: App) {
     ui.label("★  F I N D   A   F L A T T E R I N G   N U M B E R  ★", style: glitter)
     ui.text("You write the grants for {charity.title}, which {charity.help}.", style: accent)
     ui.text(
-      "This year {app.game.round.this_year().size} people applied, and a coin toss decided who got help. "
+      "This year {app.game.round.this_year().size.with_commas()} people applied, and a coin toss decided who got help. "
         + "The trustees hope that it makes people {hopes}."
     )
     ui.text(

@@ -20,7 +20,7 @@ pub fn show(edit app: App) {
 
   year = app.game.round.this_year()
   in_slice = year.count(person => app.game.round.slice.has(person))
-  look.heading("This year: {in_slice} of {year.size} people")
+  look.heading("This year: {in_slice.with_commas()} of {year.size.with_commas()} people")
   for measure in 0..measure_count { measure_rows(app, measure) }
   ui.column(height: :fixed(2), padding: (1, 0), () => draft_headline(app))
 

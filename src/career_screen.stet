@@ -24,7 +24,7 @@ pub fn show(edit app: App) {
 
     slice_count = game.past.sum(past => Int(past.slice_count))
     ui.label(
-      "{game.marks()} of {round_count * full_marks} marks, after trying {slice_count} slices.",
+      "{game.marks()} of {round_count * full_marks} marks, after trying {slice_count.with_commas()} slices.",
       style: strong,
     )
 
@@ -52,7 +52,7 @@ fn round_row(past: PastRound) -> Text {
   }
 
   truth = if past.report.truth.effect is none { "only luck" } else { "real effect" }
-  columns(past.charity.title, truth, said, "{past.slice_count}", "{past.report.marks}")
+  columns(past.charity.title, truth, said, past.slice_count.with_commas(), "{past.report.marks}")
 }
 
 fn columns(charity: Str, truth: Str, said: Str, slices: Str, marks: Str) -> Text {

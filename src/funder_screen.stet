@@ -52,7 +52,9 @@ fn list_stakes(app: App) {
 pub fn show(edit app: App, opened: Size) {
   report = app.report()
   is_finished = opened == report.verdicts.size
-  look.heading("A year later, the funder checks with {app.game.round.this_year().size} new people")
+  look.heading(
+    "A year later, the funder checks with {app.game.round.this_year().size.with_commas()} new people"
+  )
   ui.column(gap: 1, padding: (1, 0), () => {
     if report.verdicts.is_empty() { reply_to_nothing_works(report) }
     for index, verdict in report.verdicts {

@@ -74,30 +74,31 @@ table mark(glance: Glance) -> (Str, Style) {
 }
 
 fn slicing_rows(slice_count: Size, glances: [Glance]) {
+  tried = slice_count.with_noun("slice", "slices")
+  comparisons = glances.size.with_noun("comparison", "comparisons")
   ui.label(
-    "You tried {slice_count.with_noun("slice", "slices")}. On {measure_count} measures each, that's {glances.size} comparisons.",
+    "You tried {tried}. On {measure_count} measures each, that's {comparisons}.",
     style: strong,
   )
 
+  dull = glances.count(glance => glance is :dull)
   flukes = glances.count(glance => glance is :fluke | :repeated_fluke)
   repeats = glances.count(glance => glance is :repeated_fluke)
   real = glances.count(glance => glance is :real)
-  legend_row(:dull, "{glances.count(glance => glance is :dull)} earned no star.")
-  legend_row(
-    :fluke,
-    "{flukes} looked impressive by pure luck. Of those, {repeats} would have held next year.",
-  )
+  repeat_note = if flukes > 0 { " Of those, {repeats} would have held next year." } else { "" }
+  legend_row(:dull, dull, "earned no star.")
+  legend_row(:fluke, flukes, "looked impressive by pure luck.{repeat_note}")
   if real > 0 {
-    legend_row(:real, "{real} looked impressive and had some of the real effect in them.")
+    legend_row(:real, real, "looked impressive and had some of the real effect.")
   }
 
   ui.label("")
   ui.canvas((edit frame) => draw_glances(edit frame, glances))
 }
 
-fn legend_row(glance: Glance, text: Str) {
+fn legend_row(glance: Glance, count: Size, text: Str) {
   (symbol, style) = mark(glance)
-  line([run("{symbol} ", style), run(text)])
+  line([run("{symbol} ", style), run("{count.with_commas()} {text}")])
 }
 
 // Draws a mark for each glance. If they don't all fit, the last row says how many are left.
@@ -111,6 +112,6 @@ fn draw_glances(edit frame: Frame, glances: [Glance]) {
   }
 
   if shown < glances.size {
-    frame.put(0, frame.rows - 1, "and {glances.size - shown} more", muted)
+    frame.put(0, frame.rows - 1, "and {(glances.size - shown).with_commas()} more", muted)
   }
 }

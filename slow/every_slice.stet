@@ -1,0 +1,22 @@
+// Plays the largest round that there can be, by trying every slice. It takes about a minute. Set
+// PROGRAM to the built program's path.
+import ../test/terminal_player { Player }
+
+// The keys that go from the nth slice to a new one. Like an odometer, each trait turns once for
+// every five turns of the one above it.
+fn keys_after_slice(number: Int) -> Text {
+  var row = 0, rest = number
+  while rest % 5 == 0 { (row, rest) = (row + 1, rest / 5) }
+  "\x1b[B".repeat(row) + "\x1b[C" + "\x1b[A".repeat(row)
+}
+
+fn main() {
+  var player = Player.start()
+  player.press("\r", until: "1 slice tried")
+  for tried in 2..=15_625 {
+    player.press(keys_after_slice(tried - 1), until: " {tried.with_commas()} slices tried")
+  }
+
+  player.press("n\r\r", until: "You tried 15,625 slices. On 3 measures each, that's 46,875 comparisons.")
+  player.quit()
+}

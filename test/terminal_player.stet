@@ -1,0 +1,43 @@
+// Types into the built program, PROGRAM, on a terminal of its own, and watches what it draws.
+import exec
+import settings
+import tasks
+import extra/tui
+
+// `screen` is a terminal emulator, which plays the program's output.
+pub type Player { child: exec.Child, screen: tui.Pane }
+
+pub fn Player.start() -> Player {
+  program = settings.program("PROGRAM") else panic("PROGRAM isn't set")
+  options = exec.Start {
+    input: :terminal,
+    output: :terminal,
+    rows: 24,
+    columns: 80,
+    input_permit: exec.any_input(),
+  }
+
+  :started(child) = exec.start(program, options) else panic("it didn't start")
+  var player = Player { child, screen: tui.Pane.new(80, 24, 0) }
+  player.press("", until: "Round 1 of 5")
+  player
+}
+
+// Types the keys, and waits for the screen to show `until`.
+pub fn Player.press(edit self, keys: Str, until: Str) {
+  terminal = Exec.stream(@child, :input) else panic("it has no terminal")
+  terminal.add(keys.bytes)
+  while not @screen.frame(0).text().contains(until) {
+    output = tasks.limit_waits(30s, () => terminal.next()) catch _ { none }
+    _ = @screen.push(output else panic("it didn't show {until}, but {@screen.frame(0).text()}"))
+  }
+}
+
+pub fn Player.quit(edit self) {
+  terminal = Exec.stream(@child, :input) else panic("it has no terminal")
+  terminal.add("q".bytes)
+
+  // Read to the end, since it can't end while the terminal's buffer is full.
+  while tasks.limit_waits(10s, () => terminal.next()) is not none {}
+  if not exec.wait_for_end(@child) is :exited(0) { panic("it didn't end cleanly") }
+}
