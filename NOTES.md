@@ -12,3 +12,15 @@
 5. I can bookmark up to three claims, and the funder tests just those, on the fresh year.
 6. The recap counts every slice that I tried, once.
 7. Every game has a round with a real effect and a round of pure luck, where help changes nobody's chances.
+
+## Other rules
+- The view of everyone counts as the first slice tried. Passing through a slice with the arrows counts too, since its results are shown.
+- A level shows the best stars that it gave, on any measure, only once that slice has been tried.
+- A round has at most one effect: 20 points for people who share one trait, or (a third of the time) 40 points for people who share two.
+- Beyond one round of each kind, a coin toss decides whether a round has an effect.
+- Percentages round half up, and a lead is the gap between the two rounded percentages. An empty group has no percentage.
+- A claim needs a lead of at least one point, but no star.
+- A proposal with no bookmarks is refused, and isn't taken to mean that nothing works. Declaring that nothing works sends no bookmarks.
+- The recap counts a starred comparison as having some of the real effect if it's on the effect's measure, and someone could be in both slices.
+- In a window under 80 by 24, the game waits, and only quitting works.
+- Nothing is saved, and q quits at once.
