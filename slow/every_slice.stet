@@ -17,6 +17,9 @@ fn main() {
     player.press(keys_after_slice(tried - 1), until: " {tried.with_commas()} slices tried")
   }
 
-  player.press("n\r\r", until: "You tried 15,625 slices. On 3 measures each, that's 46,875 comparisons.")
+  player.press(
+    "n\r\r",
+    until: "You tried 15,625 slices. On 3 measures each, that's 46,875 comparisons.",
+  )
   player.quit()
 }

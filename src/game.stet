@@ -1,5 +1,4 @@
 // A game is five rounds, each at a different charity. The seed settles all of them.
-import arrays
 import random { Rng }
 import ./charity { Charity }
 import ./round { Report, Round }
@@ -40,7 +39,8 @@ pub fn Game.new(seed: Int) -> Game {
 fn plan_effects(edit rng: Rng) -> [Bool; round_count] {
   claim result.has(true) and result.has(false)
 
-  var has_effect: [Bool; round_count] = arrays.filled_by(_ => rng.below(2) == 0)
+  var has_effect = [false; round_count]
+  for edit toss in has_effect { toss = rng.below(2) == 0 }
   real = rng.below(round_count)
   luck = (real + rng.between(1, round_count - 1)) % round_count
   has_effect[real] = true

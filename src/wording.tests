@@ -1,4 +1,3 @@
-import arrays
 import extra/tui
 import ./people { Level, Person }
 
@@ -24,7 +23,8 @@ test "the headline for any slice fits in two rows" {
 
   expect slices.size == 15_625
   for slice in slices {
-    levels = arrays.map(slice.levels, level => Level(level else 0))
+    var levels: [Level; 6] = [0; 6]
+    for trait in Trait.all { levels[Int(trait)] = slice.level(trait) else 0 }
     year: List<Person> = [
       Person { levels, was_helped: true, succeeded: [true; 3] },
       Person { levels, was_helped: false, succeeded: [false; 3] },

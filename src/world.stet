@@ -1,8 +1,7 @@
 // Invents what's really true of a charity, and then two years of participants who follow from it.
 // Nothing here takes any input from the player.
-import arrays
 import random { Rng }
-import ./people { Level, Measure, Person, Trait, level_count, measure_count }
+import ./people { Level, Measure, Person, Trait, level_count, measure_count, trait_count }
 import ./slices { Slice, everyone }
 
 // With fewer, bad luck hides a real effect too often for a round to feel fair.
@@ -51,18 +50,17 @@ pub data World { truth: Truth, this_year: List<Person>, next_year: List<Person> 
 pub fn World.draw(edit rng: Rng, has_effect: Bool) -> World {
   claim (result.truth.effect is not none) == has_effect
 
-  truth = Truth {
-    usual_chances: arrays.filled_by(_ => UsualChance(rng.between(25, 45))),
-    effect: if has_effect { draw_effect(edit rng) } else { none },
-  }
+  var usual_chances: [UsualChance; measure_count] = [25; measure_count]
+  for edit chance in usual_chances { chance = rng.between(25, 45) }
+  truth = Truth { usual_chances, effect: if has_effect { draw_effect(edit rng) } else { none } }
 
   World { truth, this_year: draw_year(edit rng, truth), next_year: draw_year(edit rng, truth) }
 }
 
 fn draw_effect(edit rng: Rng) -> Effect {
-  (trait_count, lift) = if rng.below(3) == 0 { (2, narrow_lift) } else { (1, broad_lift) }
+  (depth, lift) = if rng.below(3) == 0 { (2, narrow_lift) } else { (1, broad_lift) }
   var slice = everyone
-  for trait in rng.sample(Trait.all, trait_count) {
+  for trait in rng.sample(Trait.all, depth) {
     slice = slice.with_level(trait, Level(rng.below(level_count)))
   }
 
@@ -75,11 +73,9 @@ fn draw_year(edit rng: Rng, truth: Truth) -> List<Person> {
 
 // Help is given by the toss of a coin, so the two groups differ only by the effect and by luck.
 fn draw_person(edit rng: Rng, truth: Truth) -> Person {
-  var person = Person {
-    levels: arrays.filled_by(_ => Level(rng.below(level_count))),
-    was_helped: rng.below(2) == 0,
-    succeeded: [false; measure_count],
-  }
+  var levels: [Level; trait_count] = [0; trait_count]
+  for edit level in levels { level = rng.below(level_count) }
+  var person = Person { levels, was_helped: rng.below(2) == 0, succeeded: [false; measure_count] }
 
   for measure in 0..measure_count {
     person.succeeded[measure] = rng.below(100) < truth.chance(person, measure)
