@@ -39,17 +39,17 @@ pub fn App.move_measure(edit self, rows: Int) {
 }
 
 pub fn App.step_level(edit self, direction: Direction) {
-  @game.round.look_at(@game.round.slice.stepped(@trait, direction))
+  @game.look_at(@game.round.slice.stepped(@trait, direction))
 }
 
 pub fn App.toggle_bookmark(edit self) {
-  @game.round.toggle_bookmark(@measure) catch refusal { @refusal = refusal }
+  @game.toggle_bookmark(@measure) catch refusal { @refusal = refusal }
 }
 
 pub fn App.go_to_bookmark(edit self, index: Size) {
   headline = @game.round.bookmarks.get(index) else return
   (slice, measure) = (headline.slice, headline.measure)
-  @game.round.look_at(slice)
+  @game.look_at(slice)
   @measure = measure
 }
 
@@ -60,8 +60,8 @@ pub fn App.ask_to_send_claims(edit self) {
 pub fn App.send(edit self, answer: Answer) {
   {
     match answer {
-      :claims => @game.round.send_claims()
-      :nothing_works => @game.round.declare_nothing_works()
+      :claims => @game.send_claims()
+      :nothing_works => @game.declare_nothing_works()
     }
   } catch refusal {
     panic("an answer was confirmed that can't be sent: {refusal.message}")
@@ -79,4 +79,10 @@ pub fn App.finish_round(edit self) {
   @game.finish_round()
   @screen = if @game.is_over() { :career } else { :briefing }
   (@trait, @measure) = (:age, 0)
+}
+
+pub fn App.play_again(edit self) {
+  require @game.is_over()
+
+  self = App.new(random_seed())
 }

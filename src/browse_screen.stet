@@ -61,7 +61,7 @@ fn handle_keys(edit app: App) {
   if ui.is_pressed(:right) { app.step_level(:forward) }
   if ui.is_pressed(:tab) { app.move_measure(1) }
   if ui.is_pressed(:tab, mods: :shift) { app.move_measure(-1) }
-  if ui.is_pressed(:char('c')) { app.game.round.look_at(everyone) }
+  if ui.is_pressed(:char('c')) { app.game.look_at(everyone) }
   if ui.is_pressed(:char('t')) { app.screen = :people(0) }
   if ui.is_pressed(:char('?')) { app.screen = :help }
   if ui.is_pressed(:char('b')) or ui.is_pressed(:char(' ')) { app.toggle_bookmark() }

@@ -1,6 +1,6 @@
 // The end of the game: each round's marks, and what the player has become.
 import extra/term_ui as ui
-import ./app { App, random_seed }
+import ./app { App }
 import ./funder { full_marks }
 import ./game { PastRound, round_count }
 import ./look { accent, glitter, muted, strong }
@@ -39,7 +39,7 @@ pub fn show(edit app: App) {
 
   ui.spacer()
   look.key_hints([("p", "play again"), ("q", "quit")])
-  if ui.is_pressed(:char('p')) { app = App.new(random_seed()) }
+  if ui.is_pressed(:char('p')) { app.play_again() }
 }
 
 fn round_row(past: PastRound) -> Text {

@@ -1,7 +1,9 @@
 // A game is five rounds, each at a different charity. The seed settles all of them.
 import random { Rng }
 import ./charity { Charity }
+import ./people { Measure }
 import ./round { Report, Round }
+import ./slices { Slice }
 import ./world { World }
 
 pub const round_count = 5
@@ -15,14 +17,27 @@ pub type Game {
   charities: List<Charity>,
   has_effect: [Bool; round_count],
   pub readonly index: RoundIndex = 0,
-  pub round: Round,
+  pub readonly round: Round,
   pub readonly past: List<PastRound> = [],
 }
   claim @has_effect.has(true) and @has_effect.has(false)
-  claim every method { @seed == old @seed and @has_effect == old @has_effect }
+  claim every method { @continues(old self) }
+
+// Whether this is the earlier game, played on. Its round is either the same one, or a later one
+// whose truth and years come from the seed alone.
+pub spec fn Game.continues(self, earlier: Game) -> Bool {
+  @seed == earlier.seed
+    and @has_effect == earlier.has_effect
+    and earlier.past.is_prefix_of(@past)
+    and if @index == earlier.index {
+      @round.continues(earlier.round)
+    } else {
+      @index > earlier.index and @round.hidden_world() == deal(@seed, @index, @has_effect[@index])
+    }
+}
 
 pub fn Game.new(seed: Int) -> Game {
-  claim identical(result.round, deal(seed, 0, result.has_effect[0]))
+  claim identical(result.round, Round.new(deal(seed, 0, result.has_effect[0])))
 
   var rng = random.new(seed)
   has_effect = plan_effects(edit rng)
@@ -30,7 +45,7 @@ pub fn Game.new(seed: Int) -> Game {
     seed,
     charities: rng.sample(Charity.all, round_count),
     has_effect,
-    round: deal(seed, 0, has_effect[0]),
+    round: Round.new(deal(seed, 0, has_effect[0])),
   }
 }
 
@@ -49,9 +64,9 @@ fn plan_effects(edit rng: Rng) -> [Bool; round_count] {
 }
 
 // Each round has a generator of its own, so it doesn't depend on how earlier ones were played.
-fn deal(seed: Int, index: RoundIndex, has_effect: Bool) -> Round {
+fn deal(seed: Int, index: RoundIndex, has_effect: Bool) -> World {
   var rng = random.stream(seed, index + 1)
-  Round.new(World.draw(edit rng, has_effect))
+  World.draw(edit rng, has_effect)
 }
 
 pub fn Game.charity(self) -> Charity { @charities[@index] }
@@ -60,16 +75,23 @@ pub fn Game.is_over(self) -> Bool { @past.size == round_count }
 
 pub fn Game.marks(self) -> Int { @past.sum(past => Int(past.report.marks)) }
 
+// Other modules play the round through these, so that they can't swap it for another.
+pub fn Game.look_at(edit self, slice: Slice) { @round.look_at(slice) }
+pub fn Game.toggle_bookmark(edit self, measure: Measure) { @round.toggle_bookmark(measure) }
+pub fn Game.send_claims(edit self) { @round.send_claims() }
+pub fn Game.declare_nothing_works(edit self) { @round.declare_nothing_works() }
+
 // Records the answered round, and deals the next one if there is one.
 pub fn Game.finish_round(edit self) {
   require @round.report is not none and not @is_over()
   claim if old @index < round_count - 1 {
-    @index == old @index + 1 and identical(@round, deal(@seed, @index, @has_effect[@index]))
+    @index == old @index + 1
+      and identical(@round, Round.new(deal(@seed, @index, @has_effect[@index])))
   }
 
   report = @round.report else panic("the round has been answered")
   @past.push(PastRound { charity: @charity(), slice_count: @round.tried.size, report })
   if @index == round_count - 1 { return }
   @index += 1
-  @round = deal(@seed, @index, @has_effect[@index])
+  @round = Round.new(deal(@seed, @index, @has_effect[@index]))
 }

@@ -1,10 +1,17 @@
 import ./people { Person }
 import ./samples { in_town }
 
+// A game whose first round has a hand-made world.
+pub fn game_in(take world: World, seed: Int) -> Game {
+  var has_effect = [world.truth.effect is none; round_count]
+  has_effect[0] = world.truth.effect is not none
+  Game { ..Game.new(seed), has_effect, round: Round.new(world) }
+}
+
 fn after_denying_everything(seed: Int) -> Game {
   var game = Game.new(seed)
   while not game.is_over() {
-    game.round.declare_nothing_works()
+    game.declare_nothing_works()
     game.finish_round()
   }
 
@@ -31,22 +38,22 @@ test "no two rounds have the same people" {
   while not game.is_over() {
     expect not years.has(game.round.this_year())
     years.push(game.round.this_year())
-    game.round.declare_nothing_works()
+    game.declare_nothing_works()
     game.finish_round()
   }
 }
 
 test "how a round is played makes no difference to the next" {
   var idle = Game.new(3), busy = Game.new(3)
-  idle.round.declare_nothing_works()
+  idle.declare_nothing_works()
   for town in 0..4 {
-    busy.round.look_at(in_town(town))
+    busy.look_at(in_town(town))
     for measure in 0..3 {
-      busy.round.toggle_bookmark(measure) catch :no_lead | :no_room {}
+      busy.toggle_bookmark(measure) catch :no_lead | :no_room {}
     }
   }
 
-  busy.round.send_claims()
+  busy.send_claims()
   idle.finish_round()
   busy.finish_round()
   expect idle.round == busy.round

@@ -1,9 +1,10 @@
 // Types into the view, with no terminal, and reads the screen.
 import extra/term_ui as ui
 import ./app { App }
-import ./round { Round }
+import ./game { game_in }
 import ./samples { sample_world }
 import ./view
+import ./world { World }
 
 pub const up = "\x1b[A"
 pub const down = "\x1b[B"
@@ -19,11 +20,10 @@ pub data Player { app: App, session: ui.Session }
 pub fn Player.new(take app: App) -> Player { Player { app, session: ui.Session.new((80, 24)) } }
 
 // Starts on the browsing screen of the hand-made world.
-pub fn browsing(has_effect: Bool = true) -> Player {
-  var app = App.new(choir_seed)
-  app.game.round = Round.new(sample_world(has_effect))
-  app.screen = :browse
-  Player.new(app)
+pub fn browsing(has_effect: Bool = true) -> Player { browsing_in(sample_world(has_effect)) }
+
+pub fn browsing_in(take world: World) -> Player {
+  Player.new(App { game: game_in(world, choir_seed), screen: :browse })
 }
 
 // Returns the screen after these keys, with each run of spaces cut to one.

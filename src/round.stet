@@ -52,6 +52,17 @@ pub fn Round.new(take world: World) -> Round {
   Round { world, slice: everyone, tried: Set.of([everyone]) }
 }
 
+// Claims in other modules can name the world through this, but their code can't.
+pub spec fn Round.hidden_world(self) -> World { @world }
+
+// Whether this is the earlier round, played on: it has the same truth and years, it has forgotten
+// no slice, and it hasn't taken back an answer.
+pub spec fn Round.continues(self, earlier: Round) -> Bool {
+  @world == earlier.world
+    and @tried.has_all(earlier.tried)
+    and (earlier.report is none or identical(self, earlier))
+}
+
 pub fn Round.this_year(self) -> [Person] { @world.this_year }
 
 pub fn Round.look_at(edit self, slice: Slice) {

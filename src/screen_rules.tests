@@ -1,7 +1,6 @@
 // The rules in NOTES.md, checked on whatever the screen shows while keys are pressed at random.
 import ./app { App }
-import ./player { Player, browsing, down, escape, left, right, up }
-import ./round { Round }
+import ./player { Player, browsing, browsing_in, down, escape, left, right, up }
 import ./samples { sample_world }
 import ./world { World }
 
@@ -45,8 +44,8 @@ test "every percentage has its counts, from a full proposal to the recap" {
 }
 
 test "until the answer is sent, no screen depends on the truth or on next year" (presses: Presses) {
-  var real = browsing(has_effect: true), luck = browsing()
-  luck.app.game.round = Round.new(World { ..sample_world(has_effect: false), next_year: [] })
+  var real = browsing(has_effect: true)
+  var luck = browsing_in(World { ..sample_world(has_effect: false), next_year: [] })
   for press in presses {
     key = keys[press % keys.size]
     screens = (real.press(key), luck.press(key))

@@ -17,6 +17,9 @@ const min_rows = 24
 
 // This runs again after every key, so change the state only inside a handler.
 pub fn show(edit app: App) {
+  // No screen swaps the game or its round for another, or rewinds it, until the game is over.
+  claim if not (old app.game).is_over() { app.game.continues(old app.game) }
+
   ui.with_size((columns, rows) => {
     if columns >= min_columns and rows >= min_rows {
       show_screen(edit app)
@@ -29,6 +32,8 @@ pub fn show(edit app: App) {
 }
 
 fn show_screen(edit app: App) {
+  claim if not (old app.game).is_over() { app.game.continues(old app.game) }
+
   title_bar(app.game)
   match app.screen {
     :briefing => briefing_screen.show(edit app)
