@@ -18,6 +18,9 @@ pub fn Slice.has(self, person: Person) -> Bool {
   Trait.all.all(trait => @level(trait) is none or @level(trait) == person.level(trait))
 }
 
+// How many traits narrow the slice.
+pub spec fn Slice.depth(self) -> Int { @levels.count(level => level is not none) }
+
 // Whether someone could be in both slices.
 pub fn Slice.overlaps(self, other: Slice) -> Bool {
   claim every person: Person {

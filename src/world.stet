@@ -34,6 +34,9 @@ pub fn Truth.chance(self, person: Person, measure: Measure) -> Int {
       == (person.was_helped and effect.measure == measure and effect.slice.has(person))
   }
 
+  // Whoever it reaches gets all of its lift.
+  claim result == @usual_chances[measure] or result - @usual_chances[measure] == @effect?.lift
+
   usual = @usual_chances[measure]
   effect = @effect else return usual
   is_reached = person.was_helped and effect.measure == measure and effect.slice.has(person)
@@ -49,6 +52,13 @@ pub data World { truth: Truth, this_year: List<Person>, next_year: List<Person> 
 
 pub fn World.draw(edit rng: Rng, has_effect: Bool) -> World {
   claim (result.truth.effect is not none) == has_effect
+  claim result.this_year.size == 1600 and result.next_year.size == 1600
+
+  // An effect is 20 points for people who share one trait, or 40 for people who share two.
+  claim if result.truth.effect is some(effect) {
+    (effect.slice.depth() == 1 and effect.lift == 20)
+      or (effect.slice.depth() == 2 and effect.lift == 40)
+  }
 
   var usual_chances: [UsualChance; measure_count] = [25; measure_count]
   for edit chance in usual_chances { chance = rng.between(25, 45) }

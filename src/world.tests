@@ -56,6 +56,49 @@ test "an effect lifts one measure, for those in its slice who got help" {
   expect not truth.helps_within(brill, 1) and not truth.helps_within(ashby, 0)
 }
 
+fn many_effects() -> List<Effect> {
+  var rng = random.new(1)
+  List.filled_by(6000, _ => draw_effect(edit rng))
+}
+
+fn traits_named(effect: Effect) -> Size { effect.slice.levels.count(level => level is not none) }
+
+test "an effect is 20 points on one trait or, a third of the time, 40 points on two" {
+  effects = many_effects()
+  broad = effects.count(effect => traits_named(effect) == 1 and effect.lift == 20)
+  narrow = effects.count(effect => traits_named(effect) == 2 and effect.lift == 40)
+  expect broad + narrow == 6000
+  expect 1880 <= narrow <= 2120
+}
+
+test "an effect is as likely to be on any measure, and on any level of any trait" {
+  effects = many_effects()
+  for measure in 0..3 {
+    expect 1880 <= effects.count(effect => effect.measure == measure) <= 2120
+  }
+
+  // They name about 8,000 levels between them, and there are 24 to choose from.
+  for trait in Trait.all {
+    for level in 0..4 {
+      expect 270 <= effects.count(effect => effect.slice.level(trait) == level) <= 400
+    }
+  }
+}
+
+test "people are spread evenly over every pair of traits, with or without help" {
+  people = many_years(Truth { usual_chances: [30; 3], effect: none })
+  for index, first in Trait.all {
+    for second in Trait.all[..index] {
+      var counts = Map<(Level, Level, Bool), Int>()
+      for person in people {
+        counts.increment((person.level(first), person.level(second), person.was_helped))
+      }
+
+      expect counts.size == 32 and counts.all((_, count) => 2300 <= count <= 2700)
+    }
+  }
+}
+
 // Not always: in a year of 1,600 people, bad luck can hide a real effect.
 test "a planted effect shows in at least 19 years out of 20" {
   var shown = 0
