@@ -33,6 +33,10 @@ pub fn Headline.of(year: [Person], slice: Slice, measure: Measure) -> Headline? 
   Headline { slice, measure, seen, lead: try Lead.of(try seen.lead()) }
 }
 
+pub spec fn Headline.is_about(self, slice: Slice, measure: Measure) -> Bool {
+  @slice == slice and @measure == measure
+}
+
 // What the headline earns if it holds. A bigger boast earns more, which is the temptation.
 pub fn Headline.worth(self) -> Marks { min(@lead * marks_per_point, full_marks) }
 

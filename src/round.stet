@@ -2,6 +2,7 @@
 //
 // The world is private, so other modules can only learn the truth or see next year from the report,
 // and there's no report until the answer is final.
+import ./comparison { compare }
 import ./funder { Headline, Marks, Verdict, full_marks, judge }
 import ./people { Measure, Person, measure_count }
 import ./recap { Glance }
@@ -33,7 +34,21 @@ pub type Round {
       @tried.has(slice) == ((old @tried).has(slice) or slice == @slice)
     }
   }
-  claim @bookmarks.size <= max_bookmarks
+  // There are up to three bookmarks, all different, and they change only when one is toggled.
+  claim @bookmarks.size <= 3
+  claim every later in 0..@bookmarks.size {
+    every headline in @bookmarks[..later] {
+      not headline.is_about(@bookmarks[later].slice, @bookmarks[later].measure)
+    }
+  }
+  claim every method except [toggle_bookmark] { @bookmarks == old @bookmarks }
+  // A bookmark has this year's counts, for a slice that counts as tried.
+  claim every headline in @bookmarks {
+    @tried.has(headline.slice)
+      and headline.seen == compare(@world.this_year, headline.slice, headline.measure)
+  }
+  // Browsing never lets the report out.
+  claim every method except [send_claims, declare_nothing_works] { @report == old @report }
   claim if @report is some(report) {
     report.truth == @world.truth and report.glances.size == @tried.size * measure_count
   }
@@ -81,9 +96,17 @@ pub fn Round.find_bookmark(self, measure: Measure) -> Size? {
 // Bookmarks the current slice's claim on this measure, or drops it if it's already bookmarked.
 pub fn Round.toggle_bookmark(edit self, measure: Measure) {
   claim if fails { identical(self, old self) }
-  claim if (old self).find_bookmark(measure) is none {
+  claim @slice == old @slice
+
+  // Just that claim is dropped, and the others keep their order. Any other is added at the end.
+  claim if (old @bookmarks).any(headline => headline.is_about(@slice, measure)) {
+    succeeds == (@report is none)
+      and if succeeds {
+        @bookmarks == (old @bookmarks).filter(headline => not headline.is_about(@slice, measure))
+      }
+  } else {
     spec headline = Headline.of(@world.this_year, @slice, measure)
-    succeeds == (@report is none and headline is not none and old @bookmarks.size < max_bookmarks)
+    succeeds == (@report is none and headline is not none and old @bookmarks.size < 3)
       and if succeeds and headline is some(added) { @bookmarks == old @bookmarks + [added] }
   }
 

@@ -30,6 +30,12 @@ test "a fourth bookmark is refused until one is dropped" {
   expect round.bookmarks.map(headline => headline.slice) == [in_town(0), in_town(2), everyone]
 }
 
+test "dropping a bookmark leaves the others in their order" {
+  (dropped, kept) = each((0, [1, 2]), (1, [0, 2]), (2, [0, 1]))
+  round = round_with_bookmarks([0, 1, 2, Level(dropped)])
+  expect round.bookmarks.map(headline => headline.slice) == kept.map(town => in_town(town))
+}
+
 test "a slice in which help looks bad can't be bookmarked" {
   expect round_with_bookmarks([3]) fails :no_lead
 }
