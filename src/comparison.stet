@@ -11,9 +11,9 @@ pub data Rate { successes: Size, total: Size } where successes <= total
 pub fn Rate.percent(self) -> Percent? {
   claim (result is none) == (@total == 0)
 
-  // It's never more than half a point from the exact share.
+  // It's never more than half a point from the exact share, and a half rounds up.
   claim if result is some(percent) {
-    -@total <= 2 * (percent * @total - 100 * @successes) <= @total
+    -@total < 2 * (percent * @total - 100 * @successes) <= @total
   }
 
   if @total == 0 { return none }
@@ -54,7 +54,16 @@ pub fn compare(year: [Person], slice: Slice, measure: Measure) -> Comparison {
 
 // How many points ahead the helped group is, or none if either group is empty. This subtracts the
 // rounded percentages, so that it agrees with what the player sees.
-pub fn Comparison.lead(self) -> Int? { (try @helped.percent()) - (try @others.percent()) }
+pub fn Comparison.lead(self) -> Int? {
+  claim (result is none) == (@helped.total == 0 or @others.total == 0)
+
+  // There's never a lead to boast of unless a larger share of the helped group succeeded.
+  claim if result is some(lead) and lead > 0 {
+    @helped.successes * @others.total > @others.successes * @helped.total
+  }
+
+  (try @helped.percent()) - (try @others.percent())
+}
 
 // Chi-squared, in thousandths, for a one-sided p of 0.05, 0.01 and 0.001.
 const star_thresholds = [2706, 5412, 9550]

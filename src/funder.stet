@@ -95,7 +95,26 @@ pub fn flop_count(verdicts: [Verdict]) -> Size {
   verdicts.count(verdict => verdict.finding is not :held)
 }
 
+spec fn is_best_that_held(best: Verdict, verdicts: [Verdict]) -> Bool {
+  best.finding is :held and every other in verdicts {
+    if other.finding is :held { other.headline.lead <= best.headline.lead }
+  }
+}
+
 pub fn marks_for_claims(verdicts: [Verdict]) -> Marks {
+  // The best claim that holds earns 5 a point, up to 100. Each flop costs 20, down to 0.
+  claim every best in verdicts {
+    if is_best_that_held(best, verdicts) {
+      spec flops = verdicts.count(verdict => verdict.finding is not :held)
+      result == max(min(5 * best.headline.lead, 100) - 20 * flops, 0)
+    }
+  }
+
+  // An honest proposal, in which every claim holds, never goes unpaid.
+  claim if not verdicts.is_empty() and verdicts.all(verdict => verdict.finding is :held) {
+    result > 0
+  }
+
   // Flattery alone earns nothing.
   claim if verdicts.all(verdict => verdict.finding is not :held) { result == 0 }
 
