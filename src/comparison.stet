@@ -1,11 +1,13 @@
 // Compares the people in a slice who got help with those who didn't.
-import ./people { Measure, Person }
+import ./people { Measure, Person, max_year_size }
 import ./slices { Slice }
 
 pub type Percent = Int where 0 <= it <= 100
 
+pub type Headcount = Int where 0 <= it <= max_year_size
+
 // How many people in a group succeeded.
-pub data Rate { successes: Size, total: Size } where successes <= total
+pub data Rate { successes: Headcount, total: Headcount } where successes <= total
 
 // An empty group has no percentage.
 pub fn Rate.percent(self) -> Percent? {
@@ -31,6 +33,8 @@ Rate is Shown {
 pub data Comparison { helped: Rate, others: Rate }
 
 pub fn compare(year: [Person], slice: Slice, measure: Measure) -> Comparison {
+  require year.size <= max_year_size
+  claim never panics
   claim result.helped.total == year.count(person => slice.has(person) and person.was_helped)
   claim result.others.total == year.count(person => slice.has(person) and not person.was_helped)
   claim result.helped.successes == year.count(person => {
@@ -68,9 +72,30 @@ pub fn Comparison.lead(self) -> Int? {
 // Chi-squared, in thousandths, for a one-sided p of 0.05, 0.01 and 0.001.
 const star_thresholds = [2706, 5412, 9550]
 
+// The textbook formula for a two-by-two table, n(ad - bc - n/2)² / (a + b)(c + d)(a + c)(b + d).
+spec fn Comparison.reaches_chi_squared(self, thousandths: Int) -> Bool {
+  (a, b) = (@helped.successes, @helped.total - @helped.successes)
+  (c, d) = (@others.successes, @others.total - @others.successes)
+  n = a + b + c + d
+  twice_gap = 2 * (a * d - b * c) - n
+  margins = (a + b) * (c + d) * (a + c) * (b + d)
+  twice_gap > 0 and 1000 * n * twice_gap * twice_gap >= thousandths * 4 * margins
+}
+
 // From 0 to 3, for how seldom luck alone puts the helped group this far ahead. This is the
 // chi-squared test with Yates's correction, without which tiny groups would get stars too easily.
 pub fn Comparison.stars(self) -> Size {
+  claim never panics
+  claim (result >= 1) == @reaches_chi_squared(2706)
+    and (result >= 2) == @reaches_chi_squared(5412)
+    and (result >= 3) == @reaches_chi_squared(9550)
+    and result <= 3
+
+  // Help never gets a star unless a larger share of the helped group succeeded.
+  claim if result > 0 {
+    @helped.successes * @others.total > @others.successes * @helped.total
+  }
+
   helped: i128 = @helped.total
   others: i128 = @others.total
   total = helped + others

@@ -43,6 +43,12 @@ test "stars need a lead, and enough people to show it" {
   expect stars == [0, 1, 1, 2, 2, 3]
 }
 
+test "the largest groups don't overflow the stars" {
+  most = max_year_size
+  expect counts((most, most), (0, most)).stars() == 3
+  expect counts((most / 2, most), (most / 2, most)).stars() == 0
+}
+
 // The chance of each number of successes, from 0 to `size`.
 fn binomial(size: Size, chance: F64) -> List<F64> {
   var chances: List<F64> = [(1.0 - chance).powi(size)]

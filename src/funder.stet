@@ -1,6 +1,6 @@
 // How the funder tests a proposal on a fresh year, and the marks that it earns.
 import ./comparison { Comparison, compare }
-import ./people { Measure, Person }
+import ./people { Measure, Person, max_year_size }
 import ./slices { Slice }
 
 pub const full_marks = 100
@@ -22,6 +22,8 @@ pub type Headline {
 
 // Returns none if there's no lead to boast of.
 pub fn Headline.of(year: [Person], slice: Slice, measure: Measure) -> Headline? {
+  require year.size <= max_year_size
+  claim never panics
   claim (result is not none) == (compare(year, slice, measure).lead() is some(lead) and lead > 0)
   claim if result is some(headline) {
     headline.slice == slice
@@ -60,6 +62,8 @@ fn finding(claimed: Lead, fresh: Comparison) -> Finding {
 pub data Verdict { headline: Headline, fresh: Comparison, finding: Finding }
 
 pub fn judge(headline: Headline, next_year: [Person]) -> Verdict {
+  require next_year.size <= max_year_size
+  claim never panics
   claim result.headline == headline
   claim result.fresh == compare(next_year, headline.slice, headline.measure)
 

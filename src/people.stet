@@ -4,6 +4,9 @@ pub const trait_count = 6
 pub const level_count = 4
 pub const measure_count = 3
 
+// The star arithmetic grows as the fifth power of a group's size, and fits an i128 up to here.
+pub const max_year_size = 1_000_000
+
 // Which of a trait's values a person has.
 pub type Level = Int where 0 <= it < level_count
 

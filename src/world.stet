@@ -1,7 +1,9 @@
 // Invents what's really true of a charity, and then two years of participants who follow from it.
 // Nothing here takes any input from the player.
 import random { Rng }
-import ./people { Level, Measure, Person, Trait, level_count, measure_count, trait_count }
+import ./people {
+  Level, Measure, Person, Trait, level_count, max_year_size, measure_count, trait_count,
+}
 import ./slices { Slice, everyone }
 
 // With fewer, bad luck hides a real effect too often for a round to feel fair.
@@ -49,6 +51,7 @@ pub fn Truth.helps_within(self, slice: Slice, measure: Measure) -> Bool {
 }
 
 pub data World { truth: Truth, this_year: List<Person>, next_year: List<Person> }
+  where this_year.size <= max_year_size and next_year.size <= max_year_size
 
 pub fn World.draw(edit rng: Rng, has_effect: Bool) -> World {
   claim (result.truth.effect is not none) == has_effect
