@@ -1,4 +1,5 @@
 // The state of the interface, and what the player can do to it.
+import ./funder { judge, marks_for_claims }
 import ./game { Game }
 import ./people { Measure, Trait, measure_count }
 import ./round { Refusal, Report }
@@ -58,6 +59,15 @@ pub fn App.ask_to_send_claims(edit self) {
 }
 
 pub fn App.send(edit self, answer: Answer) {
+  // The round is marked for the answer that the player gave.
+  spec world = (old @game).round.hidden_world()
+  claim @game.round.report is some(report) and match answer {
+    :claims => report.verdicts
+        == (old @game.round.bookmarks).map(headline => judge(headline, world.next_year))
+      and report.marks == marks_for_claims(report.verdicts)
+    :nothing_works => report.marks == if world.truth.effect is none { 100 } else { 0 }
+  }
+
   {
     match answer {
       :claims => @game.send_claims()

@@ -22,6 +22,12 @@ pub type Game {
 }
   claim @has_effect.has(true) and @has_effect.has(false)
   claim every method { @continues(old self) }
+  // Each round is recorded once, and has an effect just if the plan says so.
+  claim @past.size == @index or (@past.size == round_count and @index == round_count - 1)
+  claim (@round.hidden_world().truth.effect is not none) == @has_effect[@index]
+  claim every index, past in @past {
+    index < round_count and (past.report.truth.effect is not none) == @has_effect[index]
+  }
 
 // Whether this is the earlier game, played on. Its round is either the same one, or a later one
 // whose truth and years come from the seed alone.
@@ -71,7 +77,15 @@ fn deal(seed: Int, index: RoundIndex, has_effect: Bool) -> World {
 
 pub fn Game.charity(self) -> Charity { @charities[@index] }
 
-pub fn Game.is_over(self) -> Bool { @past.size == round_count }
+pub fn Game.is_over(self) -> Bool {
+  // A finished game has had a round with a real effect, and a round of pure luck.
+  claim if result {
+    @past.any(past => past.report.truth.effect is none)
+      and @past.any(past => past.report.truth.effect is not none)
+  }
+
+  @past.size == round_count
+}
 
 pub fn Game.marks(self) -> Int { @past.sum(past => Int(past.report.marks)) }
 
@@ -84,6 +98,10 @@ pub fn Game.declare_nothing_works(edit self) { @round.declare_nothing_works() }
 // Records the answered round, and deals the next one if there is one.
 pub fn Game.finish_round(edit self) {
   require @round.report is not none and not @is_over()
+  claim @past.size == old @past.size + 1
+  claim @past.last() is some(recorded)
+    and recorded.report == old @round.report
+    and recorded.slice_count == old @round.tried.size
   claim if old @index < round_count - 1 {
     @index == old @index + 1
       and identical(@round, Round.new(deal(@seed, @index, @has_effect[@index])))
