@@ -1,4 +1,5 @@
 // Looks back, knowing the truth, at every comparison that the player saw.
+import ./comparison { compare }
 import ./funder { Headline, judge }
 import ./people { Measure, measure_count }
 import ./slices { Slice }
@@ -14,6 +15,13 @@ pub type Glance =
 fn glance(world: World, slice: Slice, measure: Measure) -> Glance {
   // The recap never finds anything real where nothing was planted.
   claim if world.truth.effect is none { result is not :real }
+
+  // A lead with a star is called luck just when help does nothing for anyone in the slice.
+  spec seen = compare(world.this_year, slice, measure)
+  claim (result is not :dull) == (seen.lead() is some(lead) and lead > 0 and seen.stars() > 0)
+  claim if result is not :dull {
+    (result is :real) == world.truth.helps_within(slice, measure)
+  }
 
   headline = Headline.of(world.this_year, slice, measure) else return :dull
   if not headline.seen.looks_impressive() { return :dull }

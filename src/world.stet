@@ -47,6 +47,10 @@ pub fn Truth.chance(self, person: Person, measure: Measure) -> Int {
 
 // Whether help really does anything on this measure, for any kind of person in the slice.
 pub fn Truth.helps_within(self, slice: Slice, measure: Measure) -> Bool {
+  claim result == any person: Person {
+    slice.has(person) and @chance(person, measure) > @usual_chances[measure]
+  }
+
   @effect is some(effect) and effect.measure == measure and effect.slice.overlaps(slice)
 }
 
