@@ -1,0 +1,189 @@
+// Plays a round beside a plain model, which follows the keys and counts the people for itself. Each
+// screen has to show the model's counts, beside the right slice and measure, and no others.
+import random
+import ./charity { Charity }
+import ./comparison { Comparison, Rate }
+import ./people { Person, Trait }
+import ./player { Player, browsing_in, down, escape, left, right, up }
+import ./slices { Slice }
+import ./wording
+import ./world { World }
+
+table Move     | key: Str {
+  trait_above  | up
+  trait_below  | down
+  level_back   | left
+  level_on     | right
+  measure_on   | "\t"
+  measure_back | "\x1b[Z"
+  clear        | "c"
+  bookmark     | "b"
+  space        | " "
+  go_to_first  | "1"
+  go_to_second | "2"
+  go_to_third  | "3"
+}
+
+type Moves = List<Move> where it.size <= 40
+
+// A slice and a measure. Each trait's choice is 0 for any level, or else from 1 to 4.
+data Pick { choices: [Int; 6] = [0; 6], measure: Int = 0 }
+
+data Model { world: World, trait: Int = 0, pick: Pick = Pick {}, bookmarks: List<Pick> = [] }
+
+fn Model.make(edit self, move: Move) {
+  match move {
+    :trait_above => @trait = (@trait + 5) % 6
+    :trait_below => @trait = (@trait + 1) % 6
+    :level_back => @pick.choices[@trait] = (@pick.choices[@trait] + 4) % 5
+    :level_on => @pick.choices[@trait] = (@pick.choices[@trait] + 1) % 5
+    :measure_on => @pick.measure = (@pick.measure + 1) % 3
+    :measure_back => @pick.measure = (@pick.measure + 2) % 3
+    :clear => @pick.choices = [0; 6]
+    :bookmark | :space => if @bookmarks.find(@pick) is some(index) {
+      _ = @bookmarks.remove(index)
+    } else if @bookmarks.size < 3 and (lead(@this_year(@pick)) else 0) > 0 {
+      @bookmarks.push(@pick)
+    }
+    :go_to_first => @pick = @bookmarks.get(0) else @pick
+    :go_to_second => @pick = @bookmarks.get(1) else @pick
+    :go_to_third => @pick = @bookmarks.get(2) else @pick
+  }
+}
+
+fn Model.this_year(self, pick: Pick) -> Comparison { count(@world.this_year, pick) }
+
+fn count(year: [Person], pick: Pick) -> Comparison {
+  var totals = [0, 0], successes = [0, 0]
+  for person in year {
+    if [0, 1, 2, 3, 4, 5].all(
+      i => pick.choices[i] == 0 or pick.choices[i] == person.levels[i] + 1
+    ) {
+      group = if person.was_helped { 0 } else { 1 }
+      totals[group] += 1
+      if person.succeeded[pick.measure] { successes[group] += 1 }
+    }
+  }
+
+  Comparison {
+    helped: Rate { successes: successes[0], total: totals[0] },
+    others: Rate { successes: successes[1], total: totals[1] },
+  }
+}
+
+fn percent(rate: Rate) -> Int? {
+  (100.0 * F64(rate.successes) / F64(rate.total)).round().to_int()
+}
+
+fn lead(results: Comparison) -> Int? {
+  (try percent(results.helped)) - (try percent(results.others))
+}
+
+fn rate_text(rate: Rate) -> Text {
+  "{percent(rate) else return "nobody (0/0)"}% ({rate.successes}/{rate.total})"
+}
+
+fn rates_text(results: Comparison) -> Text {
+  "{rate_text(results.helped)} v {rate_text(results.others)}"
+}
+
+fn lead_text(results: Comparison) -> Text {
+  points = lead(results) else return "too few"
+  "{if points > 0 { "+" } else { "" }}{points} {"★".repeat(results.stars())}".trim()
+}
+
+fn Pick.slice(self) -> Slice {
+  var slice = Slice {}
+  for trait, choice in @choices {
+    if choice > 0 { slice.levels[trait] = choice - 1 }
+  }
+
+  slice
+}
+
+// `browsing_in` starts at this charity.
+const choir = Charity.choir
+
+fn Pick.label(self) -> Text { choir.measure(@measure).label }
+
+fn Model.boast(self, pick: Pick) -> Text {
+  who = wording.describe(pick.slice())
+  points = (lead(@this_year(pick)) else 0).with_noun("point", "points")
+  "{who} are {points} more likely to {choir.measure(pick.measure).goal}!”"
+}
+
+fn pointer(is_selected: Bool) -> Str {
+  if is_selected { "▸ " } else { "" }
+}
+
+// The lines that have counts, without their bars.
+fn lines_with_counts(screen: Str) -> List<Text> {
+  screen.lines().filter(line => line.contains("%") or line.contains("/")).map(line => {
+    line.replace("█", "").replace("·", "").words().list().join(" ")
+  })
+}
+
+fn unwrapped(screen: Str) -> Text { screen.replace("\n", " ") }
+
+fn Model.expect_browsing(self, screen: Str) {
+  for index, trait in Trait.all {
+    choice = @pick.choices[index]
+    row = screen.lines()[2 + index]
+    expect row.starts_with(pointer(index == @trait) + trait.title)
+    expect row.contains("[{if choice == 0 { "Any" } else { trait.levels[choice - 1] }}]")
+  }
+
+  current = @this_year(@pick)
+  in_slice = current.helped.total + current.others.total
+  expect screen.contains("This year: {in_slice.with_commas()} of 1,600 people")
+  has_lead = (lead(current) else 0) > 0
+  expect unwrapped(screen).contains(if has_lead { @boast(@pick) } else { "Nothing to boast of" })
+
+  var expected = List<Text>()
+  for measure in 0..3 {
+    pick = Pick { ..@pick, measure }
+    results = @this_year(pick)
+    title = pointer(pick == @pick) + pick.label()
+    expected.push("{title} helped {rate_text(results.helped)} {lead_text(results)}")
+    expected.push("no help {rate_text(results.others)}")
+  }
+
+  lines = lines_with_counts(screen)
+  expect lines.size == 6 + @bookmarks.size and lines[..6] == expected
+  for index, pick in @bookmarks {
+    results = @this_year(pick)
+    numbers = "{pointer(pick == @pick)}{index + 1} {lead_text(results)} {rates_text(results)}"
+    row = "{numbers} {pick.label()}: {pick.slice().name()}"
+
+    // Only the slice's name may be cut short.
+    shown = lines[6 + index]
+    expect shown == row or (shown.ends_with("…") and row.starts_with(shown.trim_suffix("…")))
+    expect shown.starts_with("{numbers} {pick.label()}: ")
+  }
+}
+
+fn browse(edit player: Player, edit model: Model, moves: [Move]) {
+  model.expect_browsing(player.press(""))
+  for move in moves {
+    model.make(move)
+    model.expect_browsing(player.press(move.key))
+  }
+}
+
+fn play_round(seed: Int, moves: [Move]) {
+  var rng = random.new(seed)
+  var model = Model { world: World.draw(edit rng, has_effect: seed % 2 == 0) }
+  var player = browsing_in(model.world)
+  browse(edit player, edit model, moves)
+}
+
+test "the screens show the counts of their slice and measure" (seed: u8, moves: Moves) {
+  play_round(seed, moves)
+}
+
+// Generated lists are mostly too short to fill a proposal.
+test "the screens agree with the model through a long round" {
+  seed = each(0..12)
+  var rng = random.new(seed)
+  play_round(seed, List.filled_by(100, _ => Move.all[rng.below(Move.all.size)]))
+}
