@@ -29,7 +29,13 @@ type Moves = List<Move> where it.size <= 40
 // A slice and a measure. Each trait's choice is 0 for any level, or else from 1 to 4.
 data Pick { choices: [Int; 6] = [0; 6], measure: Int = 0 }
 
-data Model { world: World, trait: Int = 0, pick: Pick = Pick {}, bookmarks: List<Pick> = [] }
+data Model {
+  world: World,
+  trait: Int = 0,
+  pick: Pick = Pick {},
+  bookmarks: List<Pick> = [],
+  tried: Set<[Int; 6]> = Set.of([[0; 6]]),
+}
 
 fn Model.make(edit self, move: Move) {
   match move {
@@ -42,16 +48,20 @@ fn Model.make(edit self, move: Move) {
     :clear => @pick.choices = [0; 6]
     :bookmark | :space => if @bookmarks.find(@pick) is some(index) {
       _ = @bookmarks.remove(index)
-    } else if @bookmarks.size < 3 and (lead(@this_year(@pick)) else 0) > 0 {
+    } else if @bookmarks.size < 3 and @claimed(@pick) > 0 {
       @bookmarks.push(@pick)
     }
     :go_to_first => @pick = @bookmarks.get(0) else @pick
     :go_to_second => @pick = @bookmarks.get(1) else @pick
     :go_to_third => @pick = @bookmarks.get(2) else @pick
   }
+
+  @tried.add(@pick.choices)
 }
 
 fn Model.this_year(self, pick: Pick) -> Comparison { count(@world.this_year, pick) }
+
+fn Model.claimed(self, pick: Pick) -> Int { lead(@this_year(pick)) else 0 }
 
 fn count(year: [Person], pick: Pick) -> Comparison {
   var totals = [0, 0], successes = [0, 0]
@@ -108,7 +118,7 @@ fn Pick.label(self) -> Text { choir.measure(@measure).label }
 
 fn Model.boast(self, pick: Pick) -> Text {
   who = wording.describe(pick.slice())
-  points = (lead(@this_year(pick)) else 0).with_noun("point", "points")
+  points = @claimed(pick).with_noun("point", "points")
   "{who} are {points} more likely to {choir.measure(pick.measure).goal}!”"
 }
 
@@ -136,7 +146,7 @@ fn Model.expect_browsing(self, screen: Str) {
   current = @this_year(@pick)
   in_slice = current.helped.total + current.others.total
   expect screen.contains("This year: {in_slice.with_commas()} of 1,600 people")
-  has_lead = (lead(current) else 0) > 0
+  has_lead = @claimed(@pick) > 0
   expect unwrapped(screen).contains(if has_lead { @boast(@pick) } else { "Nothing to boast of" })
 
   var expected = List<Text>()
@@ -170,11 +180,79 @@ fn browse(edit player: Player, edit model: Model, moves: [Move]) {
   }
 }
 
+fn Model.holds(self, pick: Pick) -> Bool {
+  fresh = count(@world.next_year, pick)
+  fresh.stars() > 0 and 2 * (lead(fresh) else 0) >= @claimed(pick)
+}
+
+fn Model.worth(self, pick: Pick) -> Int { min(5 * @claimed(pick), 100) }
+
+fn Model.marks(self) -> Int {
+  best = @bookmarks.filter(pick => @holds(pick)).map(pick => @worth(pick)).max() else 0
+  max(best - 20 * @bookmarks.count(pick => not @holds(pick)), 0)
+}
+
+fn Model.expect_stakes(self, screen: Str) {
+  stakes = @bookmarks.map(pick => {
+    "{rates_text(@this_year(pick))} {@worth(pick)} marks if it holds"
+  })
+
+  expect lines_with_counts(screen) == stakes
+  for index, pick in @bookmarks {
+    expect unwrapped(screen).contains("{@boast(pick)} {stakes[index]}")
+  }
+}
+
+fn year_text(results: Comparison) -> Text {
+  "helped {rate_text(results.helped)} no help {rate_text(results.others)} {lead_text(results)}"
+}
+
+fn Model.expect_verdicts(self, screen: Str, opened: Size) {
+  for index, pick in @bookmarks {
+    stamp = if @holds(pick) { "HELD" } else { "FLOPPED" }
+    fresh = "{year_text(count(@world.next_year, pick))} {stamp}"
+    next_year = if index < opened { fresh } else { "(sealed)" }
+    expect unwrapped(screen)
+      .contains("{@boast(pick)} You saw {year_text(@this_year(pick))} Next year {next_year}")
+  }
+
+  expect lines_with_counts(screen).size == @bookmarks.size + opened
+  expect screen.contains("\n{@marks()} of 100 marks") == (opened == @bookmarks.size)
+}
+
+fn Model.expect_recap(self, screen: Str) {
+  expect screen.contains("You tried {@tried.size.with_noun("slice", "slices")}.")
+
+  var expected = List<Text>()
+  if @world.truth.effect is some(effect) {
+    var pick = Pick { measure: effect.measure }
+    for trait, level in effect.slice.levels { pick.choices[trait] = (level else -1) + 1 }
+    results = @this_year(pick)
+    tried = if @tried.has(pick.choices) { "tried" } else { "never tried" }
+    expected.push("You {tried} that slice: {rates_text(results)} {lead_text(results)}")
+  }
+
+  expect lines_with_counts(screen) == expected
+}
+
+fn answer(edit player: Player, model: Model) {
+  if model.bookmarks.is_empty() {
+    marks = if model.world.truth.effect is none { 100 } else { 0 }
+    expect player.press("n\r").contains("\n{marks} of 100 marks")
+  } else {
+    model.expect_stakes(player.press("s"))
+    for opened in 0..=model.bookmarks.size { model.expect_verdicts(player.press("\r"), opened) }
+  }
+
+  model.expect_recap(player.press("\r"))
+}
+
 fn play_round(seed: Int, moves: [Move]) {
   var rng = random.new(seed)
   var model = Model { world: World.draw(edit rng, has_effect: seed % 2 == 0) }
   var player = browsing_in(model.world)
   browse(edit player, edit model, moves)
+  answer(edit player, model)
 }
 
 test "the screens show the counts of their slice and measure" (seed: u8, moves: Moves) {
@@ -186,4 +264,18 @@ test "the screens agree with the model through a long round" {
   seed = each(0..12)
   var rng = random.new(seed)
   play_round(seed, List.filled_by(100, _ => Move.all[rng.below(Move.all.size)]))
+}
+
+// Random moves seldom come upon a claim that holds.
+test "the screens agree with the model for a player who finds the planted effect" {
+  seed = 2 * each(0..6)
+  var rng = random.new(seed), moves = List<Move>()
+  effect = World.draw(edit rng, has_effect: true).truth.effect else panic("one was asked for")
+  for level in effect.slice.levels {
+    moves += List.filled((level else -1) + 1, Move.level_on) + [Move.trait_below]
+  }
+
+  // It's bookmarked on every measure that has a lead, so there are flops too.
+  for _ in 0..3 { moves += [Move.bookmark, Move.measure_on] }
+  play_round(seed, moves)
 }
