@@ -1,4 +1,5 @@
-import ./player { browsing, down, escape, right }
+import ./player { browsing, browsing_in, down, escape, right }
+import ./samples { world_where_ashby_goes_on_to }
 
 const bookmark_ashby_and_brill = "{down}{right}b{right}b"
 
@@ -29,8 +30,26 @@ test "next year's results are opened one at a time, and then marked" {
   expect second.contains("70 of 100 marks (90 for the best claim, less 20 for 1 flop)")
 }
 
+// The claim is of 18 points, so it needs a star and a lead of 9.
+test "the funder gives the reason that fits next year's counts" {
+  (helped, others, reply, marks) = each(
+    ((390, 1000), (300, 1000), "+9 ★★★\nHELD “Remarkable. It happened again.”", 90),
+    ((380, 1000), (300, 1000), "+8 ★★★\nFLOPPED “There's something, but it's less than half", 0),
+    ((5, 10), (3, 10), "+20\nFLOPPED “A lead, yes, but no more than luck often manages.”", 0),
+    ((31, 100), (30, 100), "+1\nFLOPPED “A lead, yes, but no more than luck often manages.”", 0),
+    ((30, 100), (30, 100), "0\nFLOPPED “We looked everywhere for your effect.", 0),
+    ((10, 100), (30, 100), "-20\nFLOPPED “We looked everywhere for your effect.", 0),
+    ((5, 5), (0, 0), "nobody (0/0) too few\nFLOPPED “We couldn't find enough such people", 0),
+    ((0, 0), (0, 5), "0% (0/5) too few\nFLOPPED “We couldn't find enough such people", 0),
+  )
+
+  var player = browsing_in(world_where_ashby_goes_on_to(helped, others))
+  screen = player.press("{down}{right}bs\r\r")
+  expect screen.contains(reply) and screen.contains("\n{marks} of 100 marks\n")
+}
+
 test "saying that nothing works earns full marks when nothing was planted" {
   var right_about_it = browsing(has_effect: false), wrong_about_it = browsing(has_effect: true)
-  expect right_about_it.press("n\r").contains("\n100 of 100 marks")
-  expect wrong_about_it.press("n\r").contains("\n0 of 100 marks")
+  expect right_about_it.press("n\r").contains("it was all luck.\n\n100 of 100 marks")
+  expect wrong_about_it.press("n\r").contains("A pity: it worked.\n\n0 of 100 marks")
 }

@@ -1,4 +1,5 @@
-import ./player { browsing, down, right }
+import ./player { browsing, browsing_in, down, right, up }
+import ./samples { world_where_ashby_goes_on_to }
 
 const claim_ashby_and_brill = "{down}{right}b{right}bs\r\r\r\r"
 
@@ -34,6 +35,16 @@ test "a claim about more people than the effect reaches is partly real" {
   screen = player.press("bs\r\r\r")
   expect screen.contains("You never tried that slice")
     and screen.contains("Partly real Braver: Everyone")
+}
+
+test "a true claim that next year let down is real, but flopped" {
+  var player = browsing_in(world_where_ashby_goes_on_to((30, 100), (30, 100)))
+  screen = player.press("b{down}{right}b{up}{right}bs\r\r\r\r\r")
+  expect screen.contains(
+    "Partly real Braver: Everyone\n"
+      + "Real, but flopped Braver: Ashby\n"
+      + "Real, but flopped Braver: 18-24, Ashby\n"
+  )
 }
 
 test "marks that don't fit are counted" {

@@ -19,6 +19,11 @@ fn group(level: Level, was_helped: Bool, counts: (Size, Size)) -> List<Person> {
 
 pub fn in_town(level: Level) -> Slice { Slice { levels: [none, level, none, none, none, none] } }
 
+// The sample world, in which only these people of Ashby turn up next year.
+pub fn world_where_ashby_goes_on_to(helped: (Size, Size), others: (Size, Size)) -> World {
+  World { ..sample_world(has_effect: true), next_year: town(0, helped, others) }
+}
+
 // This year, help looks good in Ashby, Brill and Crumley, and bad in Dimble. Next year it only
 // looks good in Ashby.
 pub fn sample_world(has_effect: Bool) -> World {
