@@ -8,6 +8,11 @@ pub fn game_in(take world: World, seed: Int) -> Game {
   Game { ..Game.new(seed), has_effect, round: Round.new(world) }
 }
 
+// Lets a scripted player cheat.
+pub fn planted_effect(game: Game) -> world.Effect? {
+  deal(game.seed, game.index, game.has_effect[game.index]).truth.effect
+}
+
 fn after_denying_everything(seed: Int) -> Game {
   var game = Game.new(seed)
   while not game.is_over() {

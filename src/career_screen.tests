@@ -1,0 +1,73 @@
+import ./game { planted_effect }
+import ./player { Player, down, right }
+import ./slices
+import ./world
+
+test "each title covers its range of marks" {
+  (lowest, highest, title) = each(
+    (450, 500, "Funder's Darling"),
+    (350, 449, "Trusted Pair of Hands"),
+    (200, 349, "Hopeful Applicant"),
+    (100, 199, "Cherry Picker"),
+    (0, 99, "Data Torturer"),
+  )
+
+  for marks in lowest..=highest { expect reputation(marks).0 == title }
+}
+
+// Goes to the planted effect, or else to the youngest people, and claims every lead that's there.
+fn keys_to_claim(effect: world.Effect?) -> Text {
+  slice = effect?.slice else slices.everyone.with_level(:age, 0)
+  slice.levels.map(level => right.repeat((level else -1) + 1) + down).join("") + "b\tb\tb"
+}
+
+// Plays a round, and returns the row that its screens should lead to on the career screen.
+fn play_round(edit player: Player, denies_luck: Bool) -> Text {
+  title = player.app.game.charity().title
+  effect = planted_effect(player.app.game)
+  browsing = player.press("\r{keys_to_claim(effect)}")
+  claims = 3 - browsing.count("(empty)")
+
+  denies = claims == 0 or (denies_luck and effect is none)
+  verdicts = player.press(if denies { "n\r" } else { "s\r" + "\r".repeat(claims) })
+  held = verdicts.count("HELD")
+  said = if denies { "nothing works" } else { "{claims.with_noun("claim", "claims")}, {held} held" }
+  truth = if effect is none { "only luck" } else { "real effect" }
+  _ = player.press("\r\r")
+  "{title} {truth} {said} {word_before(" slice", browsing)} {word_before(" of 100 marks", verdicts)}"
+}
+
+fn word_before(part: Str, screen: Str) -> Text {
+  screen.cut_text(part).0.words().last() else panic("nothing is before {part}")
+}
+
+test "the career lists each round as it was played, and adds up the marks" {
+  var player = Player.new(App.new(each(0..4))), rows = List<Text>(), total = 0
+  denies_luck = each(false, true)
+  for number in 1..=5 {
+    expect player.press("").contains("Round {number} of 5 · {total} marks so far")
+    row = play_round(edit player, denies_luck)
+    total += row.words().last()?.to_int() else panic("no marks in {row}")
+    rows.push(row)
+  }
+
+  screen = player.press("")
+  expect screen.contains("Charity Truth You said Slices Marks\n{rows.join("\n")}\n")
+  expect screen.contains("\n{total} of 500 marks") and screen.contains("★ {reputation(total).0}\n")
+}
+
+test "a player who always knows the truth becomes the funder's darling" {
+  var player = Player.new(App.new(3))
+  for _ in 0..5 { _ = play_round(edit player, denies_luck: true) }
+  expect player.press("").contains("""
+    The Mending Circle only luck nothing works 2 100
+    Cold Comfort real effect 2 claims, 1 held 7 80
+    Llamas for Life only luck nothing works 2 100
+    Voices Raised only luck nothing works 2 100
+    Second Sprout real effect 1 claim, 1 held 4 100
+
+    480 of 500 marks, after trying 17 slices.
+
+    ★ Funder's Darling
+    """)
+}
