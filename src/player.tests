@@ -1,5 +1,6 @@
 // Types into the view, with no terminal, and reads the screen.
 import extra/term_ui as ui
+import extra/tui { Frame }
 import ./app { App }
 import ./game { game_in }
 import ./samples { sample_world }
@@ -28,7 +29,11 @@ pub fn browsing_in(take world: World) -> Player {
 
 // Returns the screen after these keys, with each run of spaces cut to one.
 pub fn Player.press(edit self, keys: Str) -> Text {
+  @frame_after(keys).text().lines().map(line => line.words().list().join(" ")).join("\n")
+}
+
+// The same, but exactly as it's drawn, colors and all.
+pub fn Player.frame_after(edit self, keys: Str) -> Frame {
   @session.send_keys(keys, uses_alt: false)
-  frame = @session.render((edit provider) => with ui.View = edit provider { view.show(edit @app) })
-  frame.text().lines().map(line => line.words().list().join(" ")).join("\n")
+  @session.render((edit provider) => with ui.View = edit provider { view.show(edit @app) })
 }

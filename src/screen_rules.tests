@@ -2,7 +2,7 @@
 import ./app { App }
 import ./player { Player, browsing, browsing_in, down, escape, left, right, up }
 import ./samples { sample_world }
-import ./world { World }
+import ./world { Truth, World }
 
 // Bookmarks and Enter come up more often, so that a short run reaches the funder.
 const keys: List<Text> =
@@ -43,15 +43,31 @@ test "every percentage has its counts, from a full proposal to the recap" {
   }
 }
 
-test "until the answer is sent, no screen depends on the truth or on next year" (presses: Presses) {
+// Plays two rounds that have only this year in common, from the briefing until the answer is sent.
+fn expect_no_hints(pressed: [Text]) {
   var real = browsing(has_effect: true)
-  var luck = browsing_in(World { ..sample_world(has_effect: false), next_year: [] })
-  for press in presses {
-    key = keys[press % keys.size]
-    screens = (real.press(key), luck.press(key))
+  var luck = browsing_in(World {
+    ..sample_world(has_effect: false),
+    truth: Truth { usual_chances: [45; 3], effect: none },
+    next_year: [],
+  })
+
+  (real.app.screen, luck.app.screen) = (:briefing, :briefing)
+  expect real.frame_after("").runs() == luck.frame_after("").runs()
+  for key in ["\r"] + pressed {
+    frames = (real.frame_after(key), luck.frame_after(key))
     if real.app.game.round.report is not none { return }
-    expect screens.0 == screens.1
+    expect frames.0.runs() == frames.1.runs()
   }
+}
+
+test "until the answer is sent, no screen depends on the truth or on next year" (presses: Presses) {
+  expect_no_hints(presses.map(press => keys[press % keys.size]))
+}
+
+test "no screen hints at the truth, in the slice that has the effect or beside it" {
+  tour: List<Text> = ["b", "t", "t", "?", "?", "s", escape, "n", escape, "\t", "b", "\t", "\t"]
+  expect_no_hints([down] + List.filled(5, tour + [right]).flat_map(part => part))
 }
 
 test "the recap counts the different slices that were on the screen" (seed: u8, presses: Presses) {
