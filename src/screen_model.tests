@@ -63,12 +63,14 @@ fn Model.this_year(self, pick: Pick) -> Comparison { count(@world.this_year, pic
 
 fn Model.claimed(self, pick: Pick) -> Int { lead(@this_year(pick)) else 0 }
 
+fn Pick.has(self, person: Person) -> Bool {
+  [0, 1, 2, 3, 4, 5].all(i => @choices[i] == 0 or @choices[i] == person.levels[i] + 1)
+}
+
 fn count(year: [Person], pick: Pick) -> Comparison {
   var totals = [0, 0], successes = [0, 0]
   for person in year {
-    if [0, 1, 2, 3, 4, 5].all(
-      i => pick.choices[i] == 0 or pick.choices[i] == person.levels[i] + 1
-    ) {
+    if pick.has(person) {
       group = if person.was_helped { 0 } else { 1 }
       totals[group] += 1
       if person.succeeded[pick.measure] { successes[group] += 1 }
@@ -135,12 +137,21 @@ fn lines_with_counts(screen: Str) -> List<Text> {
 
 fn unwrapped(screen: Str) -> Text { screen.replace("\n", " ") }
 
+// A level that has been tried shows its best stars, on any measure.
+fn Model.choice_text(self, trait: Trait, choice: Int) -> Text {
+  name = if choice == 0 { "Any" } else { trait.levels[choice - 1] }
+  var choices = @pick.choices
+  choices[Int(trait)] = choice
+  if choices == @pick.choices { return "[{name}]" }
+  if not @tried.has(choices) { return name }
+  stars = [0, 1, 2].map(measure => @this_year(Pick { choices, measure }).stars())
+  name + "★".repeat(stars.max() else 0)
+}
+
 fn Model.expect_browsing(self, screen: Str) {
   for index, trait in Trait.all {
-    choice = @pick.choices[index]
-    row = screen.lines()[2 + index]
-    expect row.starts_with(pointer(index == @trait) + trait.title)
-    expect row.contains("[{if choice == 0 { "Any" } else { trait.levels[choice - 1] }}]")
+    choices = [0, 1, 2, 3, 4].map(choice => @choice_text(trait, choice)).join(" ")
+    expect screen.lines()[2 + index] == "{pointer(index == @trait)}{trait.title} {choices}"
   }
 
   current = @this_year(@pick)
@@ -172,12 +183,28 @@ fn Model.expect_browsing(self, screen: Str) {
   }
 }
 
+fn Model.expect_table(self, screen: Str) {
+  in_slice = @world.this_year.filter(person => @pick.has(person))
+  rows = in_slice.first_items(20).map(person => {
+    traits = Trait.all.map(trait => trait.levels[person.levels[Int(trait)]])
+    facts = [person.was_helped, person.succeeded[0], person.succeeded[1], person.succeeded[2]]
+    (traits + facts.map(is_true => if is_true { "yes" } else { "no" })).join(" ")
+  })
+
+  expect screen.lines()[1].contains(": {in_slice.size.with_noun("person", "people")} ")
+  scroll_bar = " ┃"
+  expect screen.lines()[3..3 + rows.size].map(line => Text(line.trim_suffix(scroll_bar))) == rows
+}
+
 fn browse(edit player: Player, edit model: Model, moves: [Move]) {
   model.expect_browsing(player.press(""))
   for move in moves {
     model.make(move)
     model.expect_browsing(player.press(move.key))
   }
+
+  model.expect_table(player.press("t"))
+  model.expect_browsing(player.press("t"))
 }
 
 fn Model.holds(self, pick: Pick) -> Bool {

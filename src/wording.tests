@@ -9,6 +9,21 @@ expect describe(Slice { levels: [none, none, 3, 0, none, none] })
 expect describe(Slice { levels: [3, 1, 0, 2, 2, 1] })
   == "ferret-owning, cocoa-drinking pensioners in Brill who cycled to us in spring"
 
+test "each level has the right words" {
+  (trait, words) = each(
+    (Trait.age, ["18-to-24s", "25-to-44s", "45-to-64s", "pensioners"]),
+    (Trait.town, ["Ashby", "Brill", "Crumley", "Dimble"]),
+    (Trait.season, ["spring", "summer", "autumn", "winter"]),
+    (Trait.pet, ["cat-owning", "dog-owning", "ferret-owning", "petless"]),
+    (Trait.drink, ["tea", "coffee", "cocoa", "water"]),
+    (Trait.travel, ["walked", "cycled", "took the bus", "drove"]),
+  )
+
+  for level, word in words {
+    expect describe(Slice {}.with_level(trait, level)).contains(word)
+  }
+}
+
 // The browsing screen has two rows of 78 columns for it.
 test "the headline for any slice fits in two rows" {
   for charity in Charity.all {
