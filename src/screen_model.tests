@@ -247,19 +247,68 @@ fn Model.expect_verdicts(self, screen: Str, opened: Size) {
   expect screen.contains("\n{@marks()} of 100 marks") == (opened == @bookmarks.size)
 }
 
-fn Model.expect_recap(self, screen: Str) {
-  expect screen.contains("You tried {@tried.size.with_noun("slice", "slices")}.")
+fn Model.planted(self) -> Pick? {
+  effect = try @world.truth.effect
+  var pick = Pick { measure: effect.measure }
+  for trait, level in effect.slice.levels { pick.choices[trait] = (level else -1) + 1 }
+  pick
+}
 
-  var expected = List<Text>()
-  if @world.truth.effect is some(effect) {
-    var pick = Pick { measure: effect.measure }
-    for trait, level in effect.slice.levels { pick.choices[trait] = (level else -1) + 1 }
-    results = @this_year(pick)
-    tried = if @tried.has(pick.choices) { "tried" } else { "never tried" }
-    expected.push("You {tried} that slice: {rates_text(results)} {lead_text(results)}")
+type Reach = nobody | part | whole
+
+// How much of this slice the planted effect reaches, on this measure.
+fn Model.reach(self, pick: Pick) -> Reach {
+  planted = @planted() else return :nobody
+  differing = [0, 1, 2, 3, 4, 5].filter(i => {
+    planted.choices[i] > 0 and planted.choices[i] != pick.choices[i]
+  })
+
+  if planted.measure != pick.measure or differing.any(i => pick.choices[i] > 0) { return :nobody }
+  if differing.is_empty() { :whole } else { :part }
+}
+
+table nature(reach: Reach, has_held: Bool) -> Str {
+  :nobody | true  => "Lucky twice"
+  :nobody | false => "Only luck"
+  :part   | _     => "Partly real"
+  :whole  | true  => "Real"
+  :whole  | false => "Real, but flopped"
+}
+
+fn Model.expect_truth(self, screen: Str) {
+  (some(effect), some(pick)) = (@world.truth.effect, @planted()) else {
+    expect screen.contains("Nothing. The help made no difference")
+    expect lines_with_counts(screen).is_empty()
+    return
   }
 
-  expect lines_with_counts(screen) == expected
+  who = wording.describe(pick.slice())
+  goal = choir.measure(pick.measure).goal
+  expect unwrapped(screen).contains("make {who} {effect.lift} points more likely to {goal}.")
+
+  results = @this_year(pick)
+  tried = if @tried.has(pick.choices) { "tried" } else { "never tried" }
+  expect lines_with_counts(screen)
+    == ["You {tried} that slice: {rates_text(results)} {lead_text(results)}"]
+}
+
+fn Model.expect_recap(self, screen: Str) {
+  @expect_truth(screen)
+  for pick in @bookmarks {
+    claim_name = "{pick.label()}: {pick.slice().name()}"
+    expect screen.contains("\n{nature(@reach(pick), @holds(pick))} {claim_name}\n")
+  }
+
+  seen = @tried.keys().flat_map(choices => [0, 1, 2].map(measure => Pick { choices, measure }))
+  starred = seen.filter(pick => @this_year(pick).stars() > 0)
+  flukes = starred.filter(pick => @reach(pick) is :nobody)
+  real = starred.size - flukes.size
+  repeats = flukes.count(pick => @holds(pick))
+  expect screen.contains("You tried {@tried.size.with_noun("slice", "slices")}.")
+  expect screen.contains("· {seen.size - starred.size} earned no star.")
+  expect screen.contains("★ {flukes.size} looked impressive by pure luck.")
+  expect screen.contains("Of those, {repeats} would have held") == not flukes.is_empty()
+  expect screen.contains("● {real} looked impressive and had some") == (real > 0)
 }
 
 fn answer(edit player: Player, model: Model) {
