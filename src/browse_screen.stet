@@ -49,6 +49,8 @@ pub fn show(edit app: App) {
 }
 
 fn handle_keys(edit app: App) {
+  claim app.game.continues(old app.game)
+
   // Any key dismisses a refusal, and then does its usual job.
   ui.intercept_keys(_ => {
     app.refusal = none

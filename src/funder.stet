@@ -67,6 +67,12 @@ pub fn judge(headline: Headline, next_year: [Person]) -> Verdict {
   claim result.headline == headline
   claim result.fresh == compare(next_year, headline.slice, headline.measure)
 
+  // A claim holds if it gets a star, with at least half of the lead that was claimed.
+  claim (result.finding is :held)
+    == (result.fresh.stars() >= 1
+      and result.fresh.lead() is some(lead)
+      and 2 * lead >= headline.lead)
+
   // The funder never accepts a claim unless a larger share of the helped group really succeeded.
   claim if result.finding is :held {
     result.fresh.helped.successes * result.fresh.others.total
