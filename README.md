@@ -30,17 +30,25 @@ A *lead* is how many percentage points the helped group is ahead. It gets one, t
 - Declaring that nothing works earns 100 if no effect was planted, and otherwise 0.
 
 ## What's proved
-- Nothing that you do in a round changes its truth, this year's data or next year's. Once you've answered, nothing in it changes at all.
-- A comparison counts just the people in its slice, and a percentage is within half a point of its counts.
-- A round never has more than three bookmarks. The funder tests just those, on next year's data.
-- A claim never holds unless a larger share of the helped group succeeded next year, and a proposal in which nothing holds earns nothing.
-- Declaring that nothing works earns full marks just when no effect was planted.
+- Until the game is over, no key on any screen changes the round's truth, this year's data or next year's, or takes back an answer. Each new round comes from the seed alone, however you played the last.
+- A comparison counts just the people in its slice, and a percentage is its counts rounded half up. The helped group never has a lead or a star unless a larger share of it succeeded.
+- The stars follow the chi-squared test, with Yates's correction, and their arithmetic can't overflow.
+- A round has up to three bookmarks, all different, each with this year's counts. Dropping one removes just that one. The funder tests just the bookmarks, on next year's data.
+- Whether a claim holds, and a proposal's marks, are exactly as given under Marks. Declaring that nothing works earns full marks just when no effect was planted.
 - The slices that count as tried are just those that the round has been to, once each.
-- With no effect planted, everyone has the same chance, helped or not. A planted effect raises the chance of just the helped people in its slice, on its measure.
-- Every game's plan has both a real round and a round of luck.
+- With no effect planted, everyone has the same chance, helped or not. An effect is 20 points on one trait or 40 on two, and adds that to the chance of just the helped people in its slice, on its measure.
+- A lead with a star is classed as luck just when help does nothing on that measure for anyone who could be in its slice.
+- Every finished game has had both a real round and a round of luck, and each round is recorded with its own results.
+
+The proofs are about the game's state, and stop short of what's drawn. Most cover only calls that don't panic, and they rely on Stet's libraries.
+
+## What's checked as it runs
+- A round can't be left before it's answered, and a new game can't be started before the last is over.
+- A year has at most a million people, which the proofs about counts and stars rely on.
 
 ## What's only tested
-- Everything about the screens and keys. That includes that each percentage is drawn with its counts, that no screen gives away the truth or next year early, and that the recap prints the right count.
-- That rounds are dealt as planned, and that the people who are drawn follow their chances.
-- The stars, the exact marks for a proposal, and how the recap tells luck from a real effect.
+- What each key does, and what each screen shows. Rounds are played with random keys beside a plain model that counts the people for itself, so every percentage has to have the counts of its own slice and measure. The model also checks the table, the verdicts and the recap's labels and tallies.
+- That no screen gives away the truth or next year early, by its words or its colors.
+- The funder's reason for a flop, the game's total, and the career screen with its titles.
+- Everything about how often: that a third of effects are on two traits, that the people who are drawn follow their chances, and that luck earns stars as seldom as it should.
 - That the game is fair: a careful scripted player averages at least 70 marks a round, one who always says that nothing works 50, and a cherry picker at most 40.
