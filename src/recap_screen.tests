@@ -1,5 +1,5 @@
 import ./player { browsing, browsing_in, down, right, up }
-import ./samples { world_where_ashby_goes_on_to }
+import ./samples { world_where_ashby_goes_on_to, world_with_dog_owner }
 
 const claim_ashby_and_brill = "{down}{right}b{right}bs\r\r\r\r"
 
@@ -45,6 +45,15 @@ test "a true claim that next year let down is real, but flopped" {
       + "Real, but flopped Braver: Ashby\n"
       + "Real, but flopped Braver: 18-24, Ashby\n"
   )
+}
+
+test "a lead is luck if the effect reached nobody who was counted in it" {
+  world = world_with_dog_owner(is_helped_this_year: false, is_helped_next_year: false)
+  var player = browsing_in(world)
+  screen = player.press(claim_ashby_and_brill)
+  expect screen.contains("★ 2 looked impressive by pure luck.")
+  expect not screen.contains("had some of the real effect")
+  expect screen.contains("Lucky twice Braver: Ashby\nOnly luck Braver: Brill")
 }
 
 test "marks that don't fit are counted" {

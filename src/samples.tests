@@ -24,6 +24,18 @@ pub fn world_where_ashby_goes_on_to(helped: (Size, Size), others: (Size, Size)) 
   World { ..sample_world(has_effect: true), next_year: town(0, helped, others) }
 }
 
+// The sample world, but help only works for dog owners. Each year has just one, who lives in Ashby.
+pub fn world_with_dog_owner(is_helped_this_year: Bool, is_helped_next_year: Bool) -> World {
+  var world = sample_world(has_effect: false)
+  world.truth.effect = Effect { slice: Slice {}.with_level(:pet, 1), measure: 0, lift: 20 }
+  owner = Person { levels: [0, 0, 0, 1, 0, 0], was_helped: false, succeeded: [true, false, false] }
+  World {
+    truth: world.truth,
+    this_year: world.this_year + [Person { ..owner, was_helped: is_helped_this_year }],
+    next_year: world.next_year + [Person { ..owner, was_helped: is_helped_next_year }],
+  }
+}
+
 // This year, help looks good in Ashby, Brill and Crumley, and bad in Dimble. Next year it only
 // looks good in Ashby.
 pub fn sample_world(has_effect: Bool) -> World {
