@@ -1,6 +1,6 @@
-// Looks back, knowing the truth, at every comparison that the player saw.
+// Looks back, knowing the truth, at every comparison that the player saw and every claim they sent.
 import ./comparison { compare }
-import ./funder { Headline, judge }
+import ./funder { Headline, Verdict, judge }
 import ./people { Measure, measure_count }
 import ./slices { Slice }
 import ./world { World }
@@ -39,4 +39,26 @@ pub fn glances(world: World, tried: [Slice]) -> List<Glance> {
   }
 
   all
+}
+
+// What a claim turned out to be.
+pub type Nature =
+  | only_luck
+  | lucky_twice
+  | partly_real  // It's about more kinds of people than the effect is.
+  | real
+  | real_but_flopped
+
+pub fn nature(world: World, verdict: Verdict) -> Nature {
+  (slice, measure) = (verdict.headline.slice, verdict.headline.measure)
+  has_held = verdict.finding is :held
+  if not world.truth.helps_within(slice, measure) {
+    return if has_held { :lucky_twice } else { :only_luck }
+  }
+
+  if world.truth.effect is some(effect) and not slice.is_within(effect.slice) {
+    return :partly_real
+  }
+
+  if has_held { :real } else { :real_but_flopped }
 }

@@ -3,10 +3,10 @@ import extra/term_ui as ui
 import extra/tui { Frame, Style }
 import ./app { App }
 import ./comparison { compare }
-import ./funder { Verdict }
+import ./funder { Headline }
 import ./look { glitter, good, line, muted, run, strong }
 import ./people { measure_count }
-import ./recap { Glance }
+import ./recap { Glance, Nature }
 import ./wording
 import ./world { Truth }
 
@@ -16,7 +16,10 @@ pub fn show(edit app: App) {
   ui.column(padding: (1, 0), () => {
     truth_rows(app, report.truth)
     ui.label("")
-    for verdict in report.verdicts { claim_row(app, verdict, report.truth) }
+    for index, verdict in report.verdicts {
+      claim_row(app, verdict.headline, report.natures[index])
+    }
+
     if not report.verdicts.is_empty() { ui.label("") }
   })
 
@@ -50,21 +53,17 @@ fn truth_rows(app: App, truth: Truth) {
   line([run("{opening}: {look.both_rates(seen)}  "), look.lead_with_stars(seen)])
 }
 
-fn claim_row(app: App, verdict: Verdict, truth: Truth) {
-  headline = verdict.headline
-  has_held = verdict.finding is :held
-  nature = if not truth.helps_within(headline.slice, headline.measure) {
-    run(if has_held { "Lucky twice" } else { "Only luck" }, glitter)
-  } else if truth.effect is some(effect) and not headline.slice.is_within(effect.slice) {
-    run("Partly real", good)
-  } else {
-    run(if has_held { "Real" } else { "Real, but flopped" }, good)
-  }
+table label(nature: Nature) -> (Str, Style) {
+  :only_luck        => ("Only luck", glitter)
+  :lucky_twice      => ("Lucky twice", glitter)
+  :partly_real      => ("Partly real", good)
+  :real             => ("Real", good)
+  :real_but_flopped => ("Real, but flopped", good)
+}
 
-  line([
-    run(nature.text.pad_end(19), nature.style),
-    run(wording.claim_name(app.game.charity(), headline)),
-  ])
+fn claim_row(app: App, headline: Headline, nature: Nature) {
+  (words, style) = label(nature)
+  line([run(words.pad_end(19), style), run(wording.claim_name(app.game.charity(), headline))])
 }
 
 table mark(glance: Glance) -> (Str, Style) {

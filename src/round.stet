@@ -5,14 +5,20 @@
 import ./comparison { compare }
 import ./funder { Headline, Marks, Verdict, full_marks, judge }
 import ./people { Measure, Person, measure_count }
-import ./recap { Glance }
+import ./recap { Glance, Nature }
 import ./slices { Slice, everyone }
 import ./world { Truth, World }
 
 pub const max_bookmarks = 3
 
 // There are no verdicts if the player declared that nothing works.
-pub data Report { verdicts: List<Verdict>, marks: Marks, truth: Truth, glances: List<Glance> }
+pub data Report {
+  verdicts: List<Verdict>,
+  natures: List<Nature>,  // One for each verdict.
+  marks: Marks,
+  truth: Truth,
+  glances: List<Glance>,
+}
 
 pub type Round {
   world: World,
@@ -153,5 +159,11 @@ pub fn Round.declare_nothing_works(edit self) {
 }
 
 fn Round.report_with(self, verdicts: [Verdict], marks: Marks) -> Report {
-  Report { verdicts, marks, truth: @world.truth, glances: recap.glances(@world, @tried.keys()) }
+  Report {
+    verdicts,
+    natures: verdicts.map(verdict => recap.nature(@world, verdict)),
+    marks,
+    truth: @world.truth,
+    glances: recap.glances(@world, @tried.keys()),
+  }
 }
