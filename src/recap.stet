@@ -1,9 +1,9 @@
 // Looks back, knowing the truth, at every comparison that the player saw and every claim they sent.
 import ./comparison { compare }
 import ./funder { Headline, Verdict, judge }
-import ./people { Measure, measure_count }
+import ./people { Measure, Person, measure_count }
 import ./slices { Slice }
-import ./world { World }
+import ./world { Truth, World }
 
 // What one comparison turned out to be. All but `dull` had a star.
 pub type Glance =
@@ -12,15 +12,24 @@ pub type Glance =
   | repeated_fluke  // Only luck, but it would have held next year.
   | real
 
+// Whether everyone who's counted in a comparison had the usual chance, so that any lead is luck.
+spec fn is_pure_luck(truth: Truth, year: [Person], slice: Slice, measure: Measure) -> Bool {
+  every person in year {
+    if slice.has(person) {
+      truth.chance(person, measure) == truth.usual_chances[measure]
+    }
+  }
+}
+
 fn glance(world: World, slice: Slice, measure: Measure) -> Glance {
   // The recap never finds anything real where nothing was planted.
   claim if world.truth.effect is none { result is not :real }
 
-  // A lead with a star is called luck just when help does nothing for anyone in the slice.
+  // A lead with a star is called luck just when help did nothing for anyone who's counted in it.
   spec seen = compare(world.this_year, slice, measure)
   claim (result is not :dull) == (seen.lead() is some(lead) and lead > 0 and seen.stars() > 0)
   claim if result is not :dull {
-    (result is :real) == world.truth.helps_within(slice, measure)
+    (result is not :real) == is_pure_luck(world.truth, world.this_year, slice, measure)
   }
 
   headline = Headline.of(world.this_year, slice, measure) else return :dull
@@ -50,6 +59,20 @@ pub type Nature =
   | real_but_flopped
 
 pub fn nature(world: World, verdict: Verdict) -> Nature {
+  // A claim is called luck just when every lead that spoke for it was.
+  spec claimed = verdict.headline
+  spec was_luck = is_pure_luck(world.truth, world.this_year, claimed.slice, claimed.measure)
+  spec was_luck_again = is_pure_luck(world.truth, world.next_year, claimed.slice, claimed.measure)
+  claim (result is :only_luck) == (was_luck and verdict.finding is not :held)
+  claim (result is :lucky_twice) == (was_luck and was_luck_again and verdict.finding is :held)
+
+  // It's never called real outright unless help works for everyone that it's about.
+  claim every person: Person {
+    if result is :real | :real_but_flopped and claimed.slice.has(person) and person.was_helped {
+      world.truth.chance(person, claimed.measure) > world.truth.usual_chances[claimed.measure]
+    }
+  }
+
   (slice, measure) = (verdict.headline.slice, verdict.headline.measure)
   has_held = verdict.finding is :held
   if not world.truth.helps_within(slice, measure) {

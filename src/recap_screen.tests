@@ -56,6 +56,14 @@ test "a lead is luck if the effect reached nobody who was counted in it" {
   expect screen.contains("Lucky twice Braver: Ashby\nOnly luck Braver: Brill")
 }
 
+test "one person whom the effect reached, in either year, makes a claim that holds partly real" {
+  (this_year, next_year, flukes) = each((true, false, 1), (false, true, 2), (true, true, 1))
+  var player = browsing_in(world_with_dog_owner(this_year, next_year))
+  screen = player.press(claim_ashby_and_brill)
+  expect screen.contains("Partly real Braver: Ashby\nOnly luck Braver: Brill")
+  expect screen.contains("★ {flukes} looked impressive by pure luck.")
+}
+
 test "marks that don't fit are counted" {
   var frame = Frame.new((12, 2))
   draw_glances(edit frame, List.filled(25, Glance.dull))

@@ -254,25 +254,22 @@ fn Model.planted(self) -> Pick? {
   pick
 }
 
-type Reach = nobody | part | whole
-
-// How much of this slice the planted effect reaches, on this measure.
-fn Model.reach(self, pick: Pick) -> Reach {
-  planted = @planted() else return :nobody
-  differing = [0, 1, 2, 3, 4, 5].filter(i => {
-    planted.choices[i] > 0 and planted.choices[i] != pick.choices[i]
-  })
-
-  if planted.measure != pick.measure or differing.any(i => pick.choices[i] > 0) { return :nobody }
-  if differing.is_empty() { :whole } else { :part }
+// Whether the planted effect reached anyone in this slice of a year, on this measure.
+fn Model.has_reached(self, year: [Person], pick: Pick) -> Bool {
+  planted = @planted() else return false
+  planted.measure == pick.measure
+    and year.any(person => person.was_helped and planted.has(person) and pick.has(person))
 }
 
-table nature(reach: Reach, has_held: Bool) -> Str {
-  :nobody | true  => "Lucky twice"
-  :nobody | false => "Only luck"
-  :part   | _     => "Partly real"
-  :whole  | true  => "Real"
-  :whole  | false => "Real, but flopped"
+fn Model.nature(self, pick: Pick) -> Str {
+  if not @has_reached(@world.this_year, pick) {
+    if not @holds(pick) { return "Only luck" }
+    if not @has_reached(@world.next_year, pick) { return "Lucky twice" }
+  }
+
+  planted = @planted() else panic("it reached someone")
+  is_wider = [0, 1, 2, 3, 4, 5].any(i => planted.choices[i] > 0 and pick.choices[i] == 0)
+  if is_wider { "Partly real" } else if @holds(pick) { "Real" } else { "Real, but flopped" }
 }
 
 fn Model.expect_truth(self, screen: Str) {
@@ -296,12 +293,12 @@ fn Model.expect_recap(self, screen: Str) {
   @expect_truth(screen)
   for pick in @bookmarks {
     claim_name = "{pick.label()}: {pick.slice().name()}"
-    expect screen.contains("\n{nature(@reach(pick), @holds(pick))} {claim_name}\n")
+    expect screen.contains("\n{@nature(pick)} {claim_name}\n")
   }
 
   seen = @tried.keys().flat_map(choices => [0, 1, 2].map(measure => Pick { choices, measure }))
   starred = seen.filter(pick => @this_year(pick).stars() > 0)
-  flukes = starred.filter(pick => @reach(pick) is :nobody)
+  flukes = starred.filter(pick => not @has_reached(@world.this_year, pick))
   real = starred.size - flukes.size
   repeats = flukes.count(pick => @holds(pick))
   expect screen.contains("You tried {@tried.size.with_noun("slice", "slices")}.")
@@ -353,5 +350,18 @@ test "the screens agree with the model for a player who finds the planted effect
 
   // It's bookmarked on every measure that has a lead, so there are flops too.
   for _ in 0..3 { moves += [Move.bookmark, Move.measure_on] }
+  play_round(seed, moves)
+}
+
+// A narrow slice has so few people that the planted effect often reaches none of them.
+test "the screens agree with the model for a player who digs into narrow slices" {
+  seed = 2 * each(0..6)
+  var rng = random.new(seed), moves = List<Move>()
+  for _ in 0..3 { moves += [Move.level_on, Move.trait_below] }
+  for _ in 0..60 {
+    moves += [Move.level_on, Move.bookmark, Move.measure_on]
+    moves.push(if rng.below(2) == 0 { :trait_above } else { :trait_below })
+  }
+
   play_round(seed, moves)
 }
