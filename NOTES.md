@@ -21,6 +21,6 @@
 - Percentages round half up, and a lead is the gap between the two rounded percentages. An empty group has no percentage.
 - A claim needs a lead of at least one point, but no star.
 - A proposal with no bookmarks is refused, and isn't taken to mean that nothing works. Declaring that nothing works sends no bookmarks.
-- The recap counts a starred comparison as having some of the real effect if it's on the effect's measure, and someone could be in both slices.
+- A lead has some of the real effect only if the effect reached someone who's counted in it. The recap calls a claim luck if this year's lead had none, unless it held on a lead that had some. Any other claim is real, or partly real if it's about more kinds of people than the effect is.
 - In a window under 80 by 24, the game waits, and only quitting works.
 - Nothing is saved, and q quits at once.

@@ -37,7 +37,7 @@ A *lead* is how many percentage points the helped group is ahead. It gets one, t
 - Whether a claim holds, and a proposal's marks, are exactly as given under Marks. Declaring that nothing works earns full marks just when no effect was planted.
 - The slices that count as tried are just those that the round has been to, once each.
 - With no effect planted, everyone has the same chance, helped or not. An effect is 20 points on one trait or 40 on two, and adds that to the chance of just the helped people in its slice, on its measure.
-- A lead with a star is classed as luck just when help does nothing on that measure for anyone who could be in its slice.
+- A lead with a star is classed as luck just when the effect reached nobody who's counted in it. A claim is classed as luck just when that's so of this year's lead and, if it held, of next year's too.
 - Every finished game has had both a real round and a round of luck, and each round is recorded with its own results.
 
 The proofs are about the game's state, and stop short of what's drawn. Most cover only calls that don't panic, and they rely on Stet's libraries.

@@ -34,7 +34,7 @@ fn glance(world: World, slice: Slice, measure: Measure) -> Glance {
 
   headline = Headline.of(world.this_year, slice, measure) else return :dull
   if not headline.seen.looks_impressive() { return :dull }
-  if world.truth.helps_within(slice, measure) { return :real }
+  if world.truth.has_reached(world.this_year, slice, measure) { return :real }
   if judge(headline, world.next_year).finding is :held { :repeated_fluke } else { :fluke }
 }
 
@@ -75,8 +75,9 @@ pub fn nature(world: World, verdict: Verdict) -> Nature {
 
   (slice, measure) = (verdict.headline.slice, verdict.headline.measure)
   has_held = verdict.finding is :held
-  if not world.truth.helps_within(slice, measure) {
-    return if has_held { :lucky_twice } else { :only_luck }
+  if not world.truth.has_reached(world.this_year, slice, measure) {
+    if not has_held { return :only_luck }
+    if not world.truth.has_reached(world.next_year, slice, measure) { return :lucky_twice }
   }
 
   if world.truth.effect is some(effect) and not slice.is_within(effect.slice) {

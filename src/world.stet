@@ -21,6 +21,10 @@ const narrow_lift = 40
 // Help adds `lift` to the chance of one measure, for the people in one slice.
 pub data Effect { slice: Slice, measure: Measure, lift: Lift }
 
+fn Effect.reaches(self, person: Person, measure: Measure) -> Bool {
+  person.was_helped and @measure == measure and @slice.has(person)
+}
+
 pub data Truth { usual_chances: [UsualChance; measure_count], effect: Effect? }
 
 pub fn Truth.chance(self, person: Person, measure: Measure) -> Int {
@@ -41,17 +45,14 @@ pub fn Truth.chance(self, person: Person, measure: Measure) -> Int {
 
   usual = @usual_chances[measure]
   effect = @effect else return usual
-  is_reached = person.was_helped and effect.measure == measure and effect.slice.has(person)
-  if is_reached { usual + effect.lift } else { usual }
+  if effect.reaches(person, measure) { usual + effect.lift } else { usual }
 }
 
-// Whether help really does anything on this measure, for any kind of person in the slice.
-pub fn Truth.helps_within(self, slice: Slice, measure: Measure) -> Bool {
-  claim result == any person: Person {
-    slice.has(person) and @chance(person, measure) > @usual_chances[measure]
-  }
-
-  @effect is some(effect) and effect.measure == measure and effect.slice.overlaps(slice)
+// Whether the effect reached anyone who's counted in this comparison. In a small slice it may not
+// have, even if it would work for some such people.
+pub fn Truth.has_reached(self, year: [Person], slice: Slice, measure: Measure) -> Bool {
+  @effect is some(effect)
+    and year.any(person => slice.has(person) and effect.reaches(person, measure))
 }
 
 pub data World { truth: Truth, this_year: List<Person>, next_year: List<Person> }

@@ -52,8 +52,9 @@ test "an effect lifts one measure, for those in its slice who got help" {
   expect is_near(compare(people, ashby, 0).helped, 30)
   expect is_near(compare(people, brill, 1).helped, 30)
 
-  expect truth.helps_within(everyone, 1) and truth.helps_within(ashby.stepped(:pet, :back), 1)
-  expect not truth.helps_within(brill, 1) and not truth.helps_within(ashby, 0)
+  expect truth.has_reached(people, everyone, 1)
+  expect truth.has_reached(people, ashby.stepped(:pet, :back), 1)
+  expect not truth.has_reached(people, brill, 1) and not truth.has_reached(people, ashby, 0)
 }
 
 fn many_effects() -> List<Effect> {
