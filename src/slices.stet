@@ -21,12 +21,7 @@ pub fn Slice.has(self, person: Person) -> Bool {
 // How many traits narrow the slice.
 pub spec fn Slice.depth(self) -> Int { @levels.count(level => level is not none) }
 
-// A helped person in this slice, who matches the other wherever this one leaves a choice.
-spec fn Slice.member_near(self, other: Slice) -> Person {
-  helped_person(trait => @level(trait) else other.level(trait) else 0)
-}
-
-// The same, but differing from the other slice wherever there's a choice.
+// A person in this slice, who differs from the other slice wherever this one leaves a choice.
 spec fn Slice.member_far_from(self, other: Slice) -> Person {
   helped_person(trait => @level(trait) else if other.level(trait) == 0 { 1 } else { 0 })
 }
@@ -37,19 +32,6 @@ spec fn helped_person(level: fn(Trait) -> Level) -> Person {
     was_helped: true,
     succeeded: [false, false, false],
   }
-}
-
-// Whether someone could be in both slices.
-pub fn Slice.overlaps(self, other: Slice) -> Bool {
-  claim every person: Person {
-    if @has(person) and other.has(person) { result }
-  }
-
-  claim if result { @has(@member_near(other)) and other.has(@member_near(other)) }
-
-  Trait.all.all(trait => {
-    @level(trait) is none or other.level(trait) is none or @level(trait) == other.level(trait)
-  })
 }
 
 // Whether everyone who could be in this slice is in the other too.
