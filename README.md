@@ -31,7 +31,7 @@ A *lead* is how many percentage points the helped group is ahead. It gets one, t
 
 ## What's proved
 - Until the game is over, no key on any screen changes the round's truth, this year's data or next year's, or takes back an answer. Each new round comes from the seed alone, however you played the last.
-- A comparison counts just the people in its slice, and a percentage is its counts rounded half up. The helped group never has a lead or a star unless a larger share of it succeeded.
+- A comparison counts just the people in its slice, and a percentage is its counts rounded half up. A lead is within a point of the exact gap. The helped group never has a lead or a star unless a larger share of it succeeded.
 - The stars follow the chi-squared test, with Yates's correction, and their arithmetic can't overflow.
 - A round has up to three bookmarks, all different, each with this year's counts. Dropping one removes just that one. The funder tests just the bookmarks, on next year's data.
 - Whether a claim holds, and a proposal's marks, are exactly as given under Marks. Declaring that nothing works earns full marks just when no effect was planted.

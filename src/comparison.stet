@@ -61,6 +61,11 @@ pub fn compare(year: [Person], slice: Slice, measure: Measure) -> Comparison {
 pub fn Comparison.lead(self) -> Int? {
   claim (result is none) == (@helped.total == 0 or @others.total == 0)
 
+  // Rounding never makes it as much as a point better or worse than the exact gap.
+  spec both = @helped.total * @others.total
+  spec exact = 100 * (@helped.successes * @others.total - @others.successes * @helped.total)
+  claim if result is some(lead) { -both < lead * both - exact < both }
+
   // There's never a lead to boast of unless a larger share of the helped group succeeded.
   claim if result is some(lead) and lead > 0 {
     @helped.successes * @others.total > @others.successes * @helped.total
