@@ -41,6 +41,9 @@ fn glance(world: World, slice: Slice, measure: Measure) -> Glance {
 // Each slice shows every measure, so it gives a glance at each, in the order they were tried.
 pub fn glances(world: World, tried: [Slice]) -> List<Glance> {
   claim result.size == tried.size * measure_count
+  claim every index, each_glance in result {
+    each_glance == glance(world, tried[index / measure_count], index % measure_count)
+  }
 
   var all = List<Glance>()
   for slice in tried {

@@ -58,6 +58,11 @@ pub type Round {
   claim if @report is some(report) {
     report.truth == @world.truth and report.glances.size == @tried.size * measure_count
   }
+  // The recap is of this round's own slices and claims.
+  claim if @report is some(report) {
+    report.glances == recap.glances(@world, @tried.keys())
+      and report.natures == report.verdicts.map(verdict => recap.nature(@world, verdict))
+  }
 
 pub table Refusal  | message: Str {
   no_lead          | "Even you can't spin that. The helped group has to be ahead."
