@@ -78,6 +78,9 @@ fn deal(seed: Int, index: RoundIndex, has_effect: Bool) -> World {
 pub fn Game.charity(self) -> Charity { @charities[@index] }
 
 pub fn Game.is_over(self) -> Bool {
+  // The view may swap a game that's over, so it mustn't be over before its fifth round is recorded.
+  claim result == (@past.size == 5)
+
   // A finished game has had a round with a real effect, and a round of pure luck.
   claim if result {
     @past.any(past => past.report.truth.effect is none)
