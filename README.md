@@ -38,7 +38,7 @@ A *lead* is how many percentage points the helped group is ahead. It gets one, t
 - The slices that count as tried are just those that the round has been to, once each.
 - With no effect planted, everyone has the same chance, helped or not. An effect is 20 points on one trait or 40 on two, and adds that to the chance of just the helped people in its slice, on its measure.
 - A lead with a star is classed as luck just when the effect reached nobody who's counted in it. A claim is classed as luck just when that's so of this year's lead and, if it held, of next year's too.
-- Every finished game has had both a real round and a round of luck, and each round is recorded with its own results.
+- A game is over after five rounds. It has then had both a real round and a round of luck, and each round is recorded with its own results.
 
 The proofs are about the game's state, and stop short of what's drawn. Most cover only calls that don't panic, and they rely on Stet's libraries.
 
@@ -49,6 +49,7 @@ The proofs are about the game's state, and stop short of what's drawn. Most cove
 ## What's only tested
 - What each key does, and what each screen shows. Rounds are played with random keys beside a plain model that counts the people for itself, so every percentage has to have the counts of its own slice and measure. The model also checks the table, the verdicts and the recap's labels and tallies.
 - That no screen gives away the truth or next year early, by its words or its colors.
+- That next year's people are new, and that no two rounds have the same people.
 - The funder's reason for a flop, the game's total, and the career screen with its titles.
 - Everything about how often: that a third of effects are on two traits, that the people who are drawn follow their chances, and that luck earns stars as seldom as it should.
 - That the game is fair: a careful scripted player averages at least 70 marks a round, one who always says that nothing works 50, and a cherry picker at most 40.
