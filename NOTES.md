@@ -1,16 +1,12 @@
 # Notes
 
 ## Open questions
-- The spec only says how "nothing works" is marked when it's right. The other marks are our choice, and README.md gives them.
-- A claim can hold next year by a second stroke of luck. The funder can't know that, so it earns its marks, and the recap says that it was luck. About 1 starred fluke in 30 holds, and in the first round of `--seed 14`, "Got a job: 65+, No pet" earns 100. Should it earn nothing instead?
-- Bad luck can hide a real effect. Claiming exactly the planted effect flops in about 1 real round in 25. In about 1 in 200 it doesn't even get a star this year, as in the first round of `--seed 938`, and "nothing works" still earns 0. Should such rounds be dealt again?
-- Rule 7 can give away what rule 2 hides. In 1 game in 20, such as `--seed 17`, the first four rounds are all of one kind, so the last has to be the other. Should every round be a plain coin toss instead, though 1 game in 16 would then be all of one kind?
 - q is next to Tab and 1, and it quits at once. A slip loses the game, whose seed is only shown at the end. Should q ask first?
 - The career title goes by marks alone. Saying "nothing works" five times without looking makes you a "Cherry Picker" with `--seed 10`, and a "Trusted Pair of Hands" with `--seed 14`. Should it go by how you played too?
 
 ## Rules that must always hold
 1. The truth is fixed before I start browsing, and nothing that I do changes it or next year's data.
-2. Nothing gives away the truth or next year's data until my proposal is sent, and then I can't take it back.
+2. No screen gives away the truth or next year's data until my proposal is sent, and then I can't take it back.
 3. Every percentage comes with its exact counts, and they count just the people in my slice.
 4. If I say that nothing works, and no effect was planted, I get full marks.
 5. I can bookmark up to three claims, and the funder tests just those, on the fresh year.
@@ -22,6 +18,7 @@
 - A level shows the best stars that it gave, on any measure, only once that slice has been tried.
 - A round has at most one effect: 20 points for people who share one trait, or (a third of the time) 40 points for people who share two.
 - Beyond one round of each kind, a coin toss decides whether a round has an effect.
+- A round is never dealt again because bad luck hid its effect. That happens to real charities too.
 - Percentages round half up, and a lead is the gap between the two rounded percentages. An empty group has no percentage.
 - A claim needs a lead of at least one point, but no star.
 - A proposal with no bookmarks is refused, and isn't taken to mean that nothing works. Declaring that nothing works sends no bookmarks.

@@ -1,6 +1,6 @@
 # Find a Flattering Number
 
-A terminal game for grant writers. You have an invented charity, a table of 1,600 participants and a proposal due tomorrow. Narrow by age, town, season, pet, drink and travel until help looks impressive, and bookmark up to three headline claims. The funder tests them on a fresh year, and a recap shows the truth and how many slices you tried. Some of the five rounds hide a real effect, and the others hold only luck.
+A terminal game for grant writers. You have an invented charity, a table of 1,600 participants and a proposal due tomorrow. Narrow by age, town, season, pet, drink and travel until help looks impressive, and bookmark up to three headline claims. The funder tests them on a fresh year, and a recap shows the truth and how many slices you tried. Some of the five rounds hide a real effect, and the others hold only luck. Every game has a round of each kind, so if the first four are all of one kind, you can work out the fifth.
 
 ## Running it
 Build it with `stet build`, and run it in a terminal of at least 80 by 24:
@@ -27,6 +27,7 @@ A *lead* is how many percentage points the helped group is ahead. It gets one, t
 
 - A claim holds if next year it gets a star, with at least half of the lead that you claimed.
 - Your best claim that holds earns 5 marks for each point that you claimed, up to 100. Each flop costs 20, down to 0.
+- A claim that's lucky twice keeps its marks, since the funder can't know.
 - Declaring that nothing works earns 100 if no effect was planted, and otherwise 0.
 
 ## What's proved
