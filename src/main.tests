@@ -10,12 +10,25 @@ with Env = FakeEnv.new(),
   Stdout, Console = FakeStdout.new(),
   Terminal = FakeTerminal.new()
 
+// What the program wrote once it had left the game's screen.
+fn printed_afterward() -> Text {
+  Stdout.out.utf8_lossy().cut_text("\x1b[?1049l").1 else panic("it never left the screen")
+}
+
 test "q quits, and the terminal is put back" {
   // If the q were lost, the program would rightly keep running.
   run_as_written()
   Stdin.after(2s, "q")
   expect main() == 0 and Terminal.mode is :normal
   expect Stdout.out.contains("Round 1 of 5")
+}
+
+test "q and y say how to play the same rounds again" {
+  run_as_written()
+  Env.arguments = ["--seed", "5"]
+  Stdin.after(1s, "\r\x1b[B\x1b[C\x1b[C\x1b[Cbsq\rqy")
+  expect main() == 0 and Terminal.mode is :normal
+  expect printed_afterward() == "To play these rounds again, add --seed 5\n"
 }
 
 test "Ctrl-C isn't a success" {
