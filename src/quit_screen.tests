@@ -1,5 +1,5 @@
 import ./app { App }
-import ./player { Player, down, escape, right }
+import ./player { Player, down, escape, left, right, up }
 
 // Starts with `--seed 5`, and bookmarks "Happier: Crumley".
 fn with_a_bookmark() -> Player {
@@ -24,4 +24,79 @@ test "the Enter that answers the question doesn't send the proposal too" {
   var player = with_a_bookmark()
   expect player.press("sq\r").contains("Send the proposal?")
   expect player.app.game.round.report is none and not player.session.has_quit()
+}
+
+const page_down = "\x1b[6~"
+const ctrl_c = 3
+
+// Every key but Ctrl-C.
+const keys: List<Text> = List
+    .filled_by(128, code => u8(code))
+    .filter(code => code != ctrl_c)
+    .map(code => "{Char(code)}")
+  + [up, down, left, right, page_down]
+  + ["Z", "H", "F", "2~", "3~", "5~", "15~"].map(ending => "\x1b[{ending}")
+
+// The ways from the briefing to each screen before the career, and to what a screen may hold.
+const places: List<Text> = [
+  "",
+  "\r",
+  "\rs",  // a refusal
+  "\r{down}{right.repeat(3)}b",
+  "\rt",
+  "\rt{page_down}{page_down}{up}{up}",  // The table has scrolled past the selected row.
+  "\r?",
+  "\rn",
+  "\rn\r",
+  "\r{down}{right.repeat(3)}bs",
+  "\r{down}{right.repeat(3)}bs\r",
+  "\r{down}{right.repeat(3)}bs\r\r",
+  "\r{down}{right.repeat(3)}bs\r\r\r",
+  "\rn\r\r\r".repeat(4) + "\rn\r\r",  // the last recap
+]
+
+fn at(place: Str) -> Player {
+  var player = Player.new(App.new(5))
+  _ = player.press(place)
+  player
+}
+
+test "no one key but Ctrl-C loses a game, on any screen before the career" {
+  start = at(each(places))
+  for key in keys {
+    var player = copy start
+    _ = player.press(key)
+    expect not player.session.has_quit() and player.app.game.seed == 5
+  }
+}
+
+test "after q, any key but y goes back to the same screen, and does nothing else" {
+  var player = at(each(places))
+  (app, screen) = (copy player.app, player.frame_after("").runs())
+  for key in keys.filter(key => key != "y") {
+    expect player.press("q").contains("Quit this game?")
+    expect player.frame_after(key).runs() == screen
+    expect player.app == app and not player.session.has_quit()
+  }
+}
+
+// Enter comes up more often, so that a short run reaches the funder.
+const game_keys: List<Text> =
+  [up, down, left, right, page_down, escape] + "\tbbct?1ssn\r\r\r\r".char_list().map(key => "{key}")
+
+// Each is a key to play, and then one to answer the question with.
+type Presses = List<(u8, u8)> where it.size <= 40
+
+test "changing my mind about quitting makes no difference to the rest of the game" (
+  seed: u8,
+  presses: Presses,
+) {
+  var steady = Player.new(App.new(seed)), wavering = Player.new(App.new(seed))
+  for (press, answer) in presses {
+    key = game_keys[press % game_keys.size]
+    slip = "q{game_keys[answer % game_keys.size]}"
+    if steady.app.game.is_over() { return }
+    expect wavering.frame_after(slip + key).runs() == steady.frame_after(key).runs()
+    expect wavering.app == steady.app and not wavering.session.has_quit()
+  }
 }
