@@ -1,7 +1,6 @@
 # Notes
 
 ## Open questions
-- q is next to Tab and 1, and it quits at once. A slip loses the game, whose seed is only shown at the end. Should q ask first?
 - The career title goes by marks alone. Saying "nothing works" five times without looking makes you a "Cherry Picker" with `--seed 10`, and a "Trusted Pair of Hands" with `--seed 14`. Should it go by how you played too?
 
 ## Rules that must always hold
@@ -12,6 +11,7 @@
 5. I can bookmark up to three claims, and the funder tests just those, on the fresh year.
 6. The recap counts every slice that I tried, once.
 7. Every game has a round with a real effect and a round of pure luck, where help changes nobody's chances.
+8. If I press q and change my mind, I lose nothing, and nothing has been bookmarked, tried, opened or sent.
 
 ## Other rules
 - The view of everyone counts as the first slice tried. Passing through a slice with the arrows counts too, since its results are shown.
@@ -23,5 +23,6 @@
 - A claim needs a lead of at least one point, but no star.
 - A proposal with no bookmarks is refused, and isn't taken to mean that nothing works. Declaring that nothing works sends no bookmarks.
 - A lead has some of the real effect only if the effect reached someone who's counted in it. The recap calls a claim luck if this year's lead had none, unless it held on a lead that had some. Any other claim is real, or partly real if it's about more kinds of people than the effect is.
-- In a window under 80 by 24, the game waits, and only quitting works.
-- Nothing is saved, and q quits at once.
+- In a window under 80 by 24, the game waits, and so does the question that q asks. Only quitting works.
+- The question that q asks never shows the seed, which would let me peek and then carry on.
+- Only a small y answers it with yes. A capital Y, Ctrl-Z or a paste goes back, like any other key.

@@ -20,7 +20,9 @@ Build it with `stet build`, and run it in a terminal of at least 80 by 24:
 | s | Send the proposal |
 | n | Declare that nothing works |
 | ? | Help |
-| q | Quit |
+| q | Quit, once you confirm with y |
+
+Nothing is saved, so q asks first. Any key but y goes back to where you were, and y quits and prints the seed with which to play the same rounds again. Ctrl-C anywhere, and q on the career screen or in a window that's too small, quit at once and print nothing.
 
 ## Marks
 A *lead* is how many percentage points the helped group is ahead. It gets one, two or three stars if luck alone would do as well less than 1 time in 20, 100 or 1,000.

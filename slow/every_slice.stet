@@ -21,5 +21,7 @@ fn main() {
     "n\r\r",
     until: "You tried 15,625 slices. On 3 measures each, that's 46,875 comparisons.",
   )
-  player.quit()
+  player.press("q", until: "Quit this game?")
+  player.press("q", until: "You tried 15,625 slices.")
+  _ = player.quit("qy")
 }

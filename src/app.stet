@@ -17,6 +17,9 @@ pub type Screen =
   | recap
   | career
 
+// The question that q asks. It isn't a Screen, since the screen stays as it was beneath it.
+pub type Quitting = no | asking | confirmed
+
 pub data App {
   game: Game,
   screen: Screen = :briefing,
@@ -24,6 +27,7 @@ pub data App {
   measure: Measure = 0,
   // Why the last key did nothing.
   refusal: Refusal? = none,
+  quitting: Quitting = :no,
 }
 
 // It's short enough to pass on to a friend.

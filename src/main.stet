@@ -41,6 +41,10 @@ fn main() -> u8 {
     return io.report(1, "flattering: can't use the terminal: {e}")
   }
 
+  if app.quitting is :confirmed {
+    Console.print("To play these rounds again, add --seed {app.game.seed}")
+  }
+
   match ending {
     :quit => 0
     :interrupted => 130  // as a shell reports Ctrl-C

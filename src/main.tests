@@ -15,10 +15,10 @@ fn printed_afterward() -> Text {
   Stdout.out.utf8_lossy().cut_text("\x1b[?1049l").1 else panic("it never left the screen")
 }
 
-test "q quits, and the terminal is put back" {
-  // If the q were lost, the program would rightly keep running.
+test "q and y quit, and the terminal is put back" {
+  // If a key were lost, the program would rightly keep running.
   run_as_written()
-  Stdin.after(2s, "q")
+  Stdin.after(2s, "qy")
   expect main() == 0 and Terminal.mode is :normal
   expect Stdout.out.contains("Round 1 of 5")
 }
@@ -31,10 +31,46 @@ test "q and y say how to play the same rounds again" {
   expect printed_afterward() == "To play these rounds again, add --seed 5\n"
 }
 
-test "Ctrl-C isn't a success" {
+const whole_game = "\rn\r\r\r".repeat(5)
+
+test "the seed that's printed is that of the game that was given up" {
   run_as_written()
-  Stdin.after(1s, "\x03")
-  expect main() == 130
+  (arguments, keys, seed) =
+    each(("", "", 42), ("--seed -3", "", -3), ("--seed 5", "{whole_game}p", 42))
+
+  Env.arguments = arguments.words().map(word => Text(word))
+  if seed == 42 { Random.below.answer_next(42) }
+  Stdin.after(1s, "{keys}qy")
+  expect main() == 0
+  expect printed_afterward() == "To play these rounds again, add --seed {seed}\n"
+}
+
+test "q asks first even if it's typed before anything is drawn" {
+  run_as_written()
+  Stdin.input = copy "qy".bytes
+  expect main() == 0 and printed_afterward().starts_with("To play these rounds again")
+}
+
+test "q on the career screen quits at once, and prints nothing" {
+  run_as_written()
+  Env.arguments = ["--seed", each("10", "14")]
+  Stdin.after(1s, "{each("", "qn")}{whole_game}q")
+  expect main() == 0 and printed_afterward() == ""
+}
+
+test "q in a window that's too small quits at once, and prints nothing" {
+  run_as_written()
+  Stdin.after(1s, each("\r", "q"))
+  Terminal.after(2s, 79, 24)
+  Signals.after(2s, :winch)
+  Stdin.after(3s, "q")
+  expect main() == 0 and printed_afterward() == ""
+}
+
+test "Ctrl-C quits at once, prints nothing, and isn't a success" {
+  run_as_written()
+  Stdin.after(1s, "{each("", "q", "\rt", whole_game)}\x03")
+  expect main() == 130 and printed_afterward() == ""
 }
 
 test "the terminal is put back after SIGTERM" {
@@ -52,7 +88,7 @@ test "it says so if there's no terminal" {
 test "--seed chooses the game" {
   run_as_written()
   Env.arguments = ["--seed", "5"]
-  Stdin.after(1s, "q")
+  Stdin.after(1s, "qy")
   expect main() == 0 and Stdout.out.contains("Cold Comfort")
 }
 

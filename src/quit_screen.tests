@@ -26,6 +26,34 @@ test "the Enter that answers the question doesn't send the proposal too" {
   expect player.app.game.round.report is none and not player.session.has_quit()
 }
 
+test "the question fills the window, and says what the keys do" {
+  var player = at(each(places))
+  player.session.resize(each((80, 24), (150, 50)))
+  lines = player.press("q").lines().map(line => Text(line.replace("─", "").trim()))
+  expect lines.filter(line => not line.is_empty()) == [
+    "Find a Flattering Number",
+    "Quit this game?",
+    "Nothing is saved.",
+    "y quit Any other key go back",
+  ]
+}
+
+test "a pasted y doesn't quit" {
+  var player = with_a_bookmark()
+  expect player.press("q\x1b[200~y\x1b[201~").contains("Happier: Crumley")
+  expect not player.session.has_quit()
+}
+
+test "the question waits while the window is too small" {
+  var player = with_a_bookmark()
+  _ = player.press("q")
+  player.session.resize((79, 24))
+  expect player.press("yb").starts_with("Please make this window") and not player.session.has_quit()
+  player.session.resize((80, 24))
+  expect player.press("").contains("Quit this game?")
+  expect player.press("b").contains("Happier: Crumley")
+}
+
 const page_down = "\x1b[6~"
 const ctrl_c = 3
 

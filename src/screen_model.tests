@@ -22,6 +22,7 @@ table Move     | key: Str {
   go_to_first  | "1"
   go_to_second | "2"
   go_to_third  | "3"
+  nearly_quit  | "qb"
 }
 
 type Moves = List<Move> where it.size <= 40
@@ -54,6 +55,7 @@ fn Model.make(edit self, move: Move) {
     :go_to_first => @pick = @bookmarks.get(0) else @pick
     :go_to_second => @pick = @bookmarks.get(1) else @pick
     :go_to_third => @pick = @bookmarks.get(2) else @pick
+    :nearly_quit => {}
   }
 
   @tried.add(@pick.choices)

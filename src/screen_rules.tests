@@ -6,7 +6,7 @@ import ./world { Truth, World }
 
 // Bookmarks and Enter come up more often, so that a short run reaches the funder.
 const keys: List<Text> =
-  [up, down, left, right, right, escape] + "\tbbbct?123ssn\r\r\r\r".char_list().map(key => "{key}")
+  [up, down, left, right, right, escape] + "\tbbbct?123ssnq\r\r\r\r".char_list().map(key => "{key}")
 
 type Presses = List<u8> where it.size <= 60
 
@@ -66,7 +66,7 @@ test "until the answer is sent, no screen depends on the truth or on next year" 
 }
 
 test "no screen hints at the truth, in the slice that has the effect or beside it" {
-  tour: List<Text> = ["b", "t", "t", "?", "?", "s", escape, "n", escape, "\t", "b", "\t", "\t"]
+  tour = "btt??s{escape}n{escape}qq\tb\t\t".char_list().map(key => "{key}")
   expect_no_hints([down] + List.filled(5, tour + [right]).flat_map(part => part))
 }
 
@@ -80,7 +80,8 @@ test "the recap counts the different slices that were on the screen" (seed: u8, 
     if screen.contains("Who counts?") { seen.add(chosen_levels(screen)) }
   }
 
-  expect player.press("{escape}n\r\r").contains("You tried {seen.size} slice")
+  // One Esc may only close the question that q asks.
+  expect player.press("{escape}{escape}n\r\r").contains("You tried {seen.size} slice")
 }
 
 // The names that are in square brackets.

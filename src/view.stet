@@ -9,6 +9,7 @@ import ./game { Game, round_count }
 import ./help_screen
 import ./look
 import ./people_screen
+import ./quit_screen
 import ./recap_screen
 
 // In a smaller window, a percentage could be cut off from its counts.
@@ -22,13 +23,23 @@ pub fn show(edit app: App) {
 
   ui.with_size((columns, rows) => {
     if columns >= min_columns and rows >= min_rows {
-      show_screen(edit app)
+      show_game(edit app)
     } else {
       ui.text("Please make this window at least {min_columns} by {min_rows}, or press q to quit.")
+      if ui.is_pressed(:char('q')) { ui.quit() }
     }
   })
+}
 
-  if ui.is_pressed(:char('q')) { ui.quit() }
+fn show_game(edit app: App) {
+  if app.quitting is :no {
+    if app.screen is not :career { quit_screen.offer(edit app.quitting) }
+  } else {
+    quit_screen.show(edit app.quitting)
+  }
+
+  // It's drawn even beneath the question, or the table would forget how far it had scrolled.
+  show_screen(edit app)
 }
 
 fn show_screen(edit app: App) {

@@ -34,9 +34,9 @@ test "the game waits while the window is too small" {
   expect player.press("").contains("1 slice tried")
 }
 
-test "q quits from any screen" {
+test "q and y quit from any screen" {
   var player = browsing()
-  _ = player.press(each("", "?", "t", "n", "n\r", "n\r\r", "n\r\r\r") + "q")
+  _ = player.press(each("", "?", "t", "n", "n\r", "n\r\r", "n\r\r\r") + "qy")
   expect player.session.has_quit()
 }
 

@@ -1,4 +1,4 @@
-// Plays a whole game in the built program.
+// Plays a whole game in the built program, and gives up another.
 import ./terminal_player { Player }
 
 fn main() {
@@ -14,5 +14,13 @@ fn main() {
     )
   }
 
-  player.quit()
+  if player.quit("q") != "" { panic("it printed something after the career") }
+
+  player = Player.start()
+  player.press("q", until: "Quit this game?")
+  player.press("\r", until: "You write the grants")
+  printed = player.quit("qy")
+  if printed.strip_prefix("To play these rounds again, add --seed ")?.to_int() is none {
+    panic("it left {printed} on the terminal")
+  }
 }

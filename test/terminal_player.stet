@@ -33,11 +33,13 @@ pub fn Player.press(edit self, keys: Str, until: Str) {
   }
 }
 
-pub fn Player.quit(edit self) {
+// Types the keys, and returns what's left on the terminal once the program has ended.
+pub fn Player.quit(edit self, keys: Str) -> Text {
   terminal = Exec.stream(@child, :input) else panic("it has no terminal")
-  terminal.add("q".bytes)
+  terminal.add(keys.bytes)
 
   // Read to the end, since it can't end while the terminal's buffer is full.
-  while tasks.limit_waits(10s, () => terminal.next()) is not none {}
+  while tasks.limit_waits(10s, () => terminal.next()) is some(output) { _ = @screen.push(output) }
   if not exec.wait_for_end(@child) is :exited(0) { panic("it didn't end cleanly") }
+  @screen.frame(0).text().trim()
 }
