@@ -34,6 +34,7 @@ A *lead* is how many percentage points the helped group is ahead. It gets one, t
 
 ## What's proved
 - Until the game is over, no key on any screen changes the round's truth, this year's data or next year's, or takes back an answer. Each new round comes from the seed alone, however you played the last.
+- Opening the question that q asks, and answering it, change nothing else in the game's state, such as the bookmarks, the slices tried, the answer or which screen you're on. In a window that's large enough, only the career screen quits without having asked, apart from Ctrl-C.
 - A comparison counts just the people in its slice, and a percentage is its counts rounded half up. A lead is within a point of the exact gap. The helped group never has a lead or a star unless a larger share of it succeeded.
 - The stars follow the chi-squared test, with Yates's correction, and their arithmetic can't overflow.
 - A round has up to three bookmarks, all different, each with this year's counts. Dropping one removes just that one. The funder tests just the bookmarks, on next year's data.
@@ -51,6 +52,7 @@ The proofs are about the game's state, and stop short of what's drawn. Most cove
 
 ## What's only tested
 - What each key does, and what each screen shows. Rounds are played with random keys beside a plain model that counts the people for itself, so every percentage has to have the counts of its own slice and measure. The model also checks the table, the verdicts and the recap's labels and tallies.
+- That q opens its question, that only y quits there, that the screen comes back exactly as it was drawn, and the seed that's printed.
 - That no screen gives away the truth or next year early, by its words or its colors.
 - That next year's people are new, and that no two rounds have the same people.
 - The funder's reason for a flop, the game's total, and the career screen with its titles.

@@ -21,6 +21,11 @@ pub fn show(edit app: App) {
   // No screen swaps the game or its round for another, or rewinds it, until the game is over.
   claim if not (old app.game).is_over() { app.game.continues(old app.game) }
 
+  // Opening the question that q asks, leaving it open and answering it change nothing else.
+  claim if old app.quitting is not :no or app.quitting is not :no {
+    identical(app, App { ..old app, quitting: app.quitting })
+  }
+
   ui.with_size((columns, rows) => {
     if columns >= min_columns and rows >= min_rows {
       show_game(edit app)
@@ -32,14 +37,24 @@ pub fn show(edit app: App) {
 }
 
 fn show_game(edit app: App) {
-  if app.quitting is :no {
-    if app.screen is not :career { quit_screen.offer(edit app.quitting) }
-  } else {
-    quit_screen.show(edit app.quitting)
+  // Only the career screen quits without having asked.
+  claim if ui.quit called {
+    old app.screen is :career or (old app.quitting is not :no and app.quitting is :confirmed)
   }
 
-  // It's drawn even beneath the question, or the table would forget how far it had scrolled.
-  show_screen(edit app)
+  was_asking = app.quitting is not :no
+  if was_asking {
+    quit_screen.show(edit app.quitting)
+  } else if app.screen is not :career {
+    quit_screen.offer(edit app.quitting)
+  }
+
+  if not was_asking and app.quitting is :no { return show_screen(edit app) }
+
+  // The screen is drawn even beneath the question, or the table would forget how far it had
+  // scrolled. It only gets a copy, so it can't change the game.
+  var beneath = copy app
+  show_screen(edit beneath)
 }
 
 fn show_screen(edit app: App) {
