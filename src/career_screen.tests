@@ -71,3 +71,47 @@ test "a player who always knows the truth becomes the funder's darling" {
     ★ Funder's Darling
     """)
 }
+
+// The keys for a whole round, from its briefing.
+const deny = "\rn\r\r\r"
+const claim_everyone = "\rbs\r\r\r\r"
+
+fn career_after(seed: Int, rounds: [Text]) -> Text {
+  Player.new(App.new(seed)).press(rounds.join(""))
+}
+
+test "saying that nothing works five times makes a Professional Skeptic, whatever the marks" {
+  (seed, marks) = each((10, 100), (14, 400))
+  screen = career_after(seed, List.filled(5, Text(deny)))
+  expect screen.contains("\n{marks} of 500 marks")
+  expect screen.contains(
+    "★ Professional Skeptic\nYou never believed a number. At least one effect was real.\n"
+  )
+}
+
+test "few marks and no flop make a Shrinking Violet" {
+  var player = Player.new(App.new(10))
+  expect player.press("{deny}\r\t\tb").contains("Up early: Everyone")
+  screen = player.press("s\r\r\r\r" + deny.repeat(3))
+  expect screen.contains("1 claim, 1 held 1 35\n") and screen.contains("\n135 of 500 marks")
+  expect screen.contains("★ Shrinking Violet\nThere was more to boast of than you dared to say.\n")
+}
+
+test "few marks and more misses than rounds with a flop make a Shrinking Violet" {
+  screen = career_after(10, [claim_everyone, deny, deny, deny, deny])
+  expect screen.count("real effect nothing works") == 4 and screen.count("1 claim, 0 held") == 1
+  expect screen.contains("\n0 of 500 marks") and screen.contains("★ Shrinking Violet\n")
+}
+
+test "as many misses as rounds with a flop leave the title to the marks" {
+  screen = career_after(5, [deny, claim_everyone, claim_everyone, deny, claim_everyone])
+  expect screen.count("real effect nothing works") == 2 and screen.count("1 claim, 0 held") == 2
+  expect screen.contains("\n25 of 500 marks") and screen.contains("★ Data Torturer\n")
+}
+
+test "fewer misses than rounds with a flop leave the title to the marks" {
+  claim_crumley = "\r{down}{right.repeat(3)}bs\r\r\r\r"
+  screen = career_after(5, [claim_crumley, deny, claim_everyone, deny, claim_everyone])
+  expect screen.count("real effect nothing works") == 1 and screen.count("1 claim, 0 held") == 2
+  expect screen.contains("\n195 of 500 marks") and screen.contains("★ Cherry Picker\n")
+}
