@@ -1,17 +1,10 @@
 // The end of the game: each round's marks, and what the player has become.
 import extra/term_ui as ui
 import ./app { App }
+import ./career
 import ./funder { full_marks }
 import ./game { PastRound, round_count }
 import ./look { accent, glitter, muted, strong }
-
-table reputation(marks: Int) -> (Str, Str) {
-  450..=500 => ("Funder's Darling", "Your numbers are flattering and, disturbingly, true.")
-  350..=449 => ("Trusted Pair of Hands", "You can usually tell a finding from a fluke.")
-  200..=349 => ("Hopeful Applicant", "A stopped clock would have done about as well.")
-  100..=199 => ("Cherry Picker", "Such lovely numbers. Such a pity about next year.")
-  else      => ("Data Torturer", "The data confessed to everything, and retracted it all.")
-}
 
 pub fn show(edit app: App) {
   game = app.game
@@ -28,10 +21,10 @@ pub fn show(edit app: App) {
       style: strong,
     )
 
-    (title, remark) = reputation(game.marks())
+    title = career.title(game)
     ui.column(() => {
-      ui.label("★ {title}", style: glitter)
-      ui.text(remark, style: accent)
+      ui.label("★ {title.words}", style: glitter)
+      ui.text(title.remark, style: accent)
     })
 
     ui.text("To give a friend the same five rounds, have them add --seed {game.seed}", style: muted)

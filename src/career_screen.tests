@@ -3,18 +3,6 @@ import ./player { Player, down, right }
 import ./slices
 import ./world
 
-test "each title covers its range of marks" {
-  (lowest, highest, title) = each(
-    (450, 500, "Funder's Darling"),
-    (350, 449, "Trusted Pair of Hands"),
-    (200, 349, "Hopeful Applicant"),
-    (100, 199, "Cherry Picker"),
-    (0, 99, "Data Torturer"),
-  )
-
-  for marks in lowest..=highest { expect reputation(marks).0 == title }
-}
-
 // Goes to the planted effect, or else to the youngest people, and claims every lead that's there.
 fn keys_to_claim(effect: world.Effect?) -> Text {
   slice = effect?.slice else slices.everyone.with_level(:age, 0)
@@ -53,7 +41,8 @@ test "the career lists each round as it was played, and adds up the marks" {
 
   screen = player.press("")
   expect screen.contains("Charity Truth You said Slices Marks\n{rows.join("\n")}\n")
-  expect screen.contains("\n{total} of 500 marks") and screen.contains("★ {reputation(total).0}\n")
+  expect screen.contains("\n{total} of 500 marks")
+    and screen.contains("★ {career.title(player.app.game).words}\n")
 }
 
 test "a player who always knows the truth becomes the funder's darling" {
