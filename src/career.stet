@@ -7,6 +7,8 @@ pub table Title | words: Str              | remark: Str {
   hopeful       | "Hopeful Applicant"     | "A stopped clock would have done about as well."
   cherry_picker | "Cherry Picker"         | "Such lovely numbers. Such a pity about next year."
   torturer      | "Data Torturer"         | "The data confessed to everything, and retracted it all."
+  skeptic       | "Professional Skeptic"  | "You never believed a number. At least one effect was real."
+  violet        | "Shrinking Violet"      | "There was more to boast of than you dared to say."
 }
 
 table title_for_marks(marks: Int) -> Title {
@@ -17,4 +19,19 @@ table title_for_marks(marks: Int) -> Title {
   else      => :torturer
 }
 
-pub fn title(game: Game) -> Title { title_for_marks(game.marks()) }
+pub fn title(game: Game) -> Title {
+  require game.is_over()
+
+  // Nobody is scolded for their numbers unless one of their claims flopped.
+  claim if result is :cherry_picker | :torturer {
+    any past in game.past {
+      any verdict in past.report.verdicts { verdict.finding is not :held }
+    }
+  }
+
+  // The skeptic's remark is true, and nobody who sent no claims gets a title for their claims.
+  claim (result is :skeptic) == every past in game.past { past.report.verdicts.is_empty() }
+  claim if result is :skeptic { game.past.any(past => past.report.truth.effect is not none) }
+
+  title_for_marks(game.marks())
+}

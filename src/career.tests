@@ -1,3 +1,8 @@
+import ./funder { Finding, Headline, Verdict }
+import ./game { game_with }
+import ./round { Report }
+import ./samples { in_town, sample_world }
+
 test "each title covers its range of marks" {
   (lowest, highest, words) = each(
     (450, 500, "Funder's Darling"),
@@ -8,4 +13,49 @@ test "each title covers its range of marks" {
   )
 
   for marks in lowest..=highest { expect title_for_marks(marks).words == words }
+}
+
+// The ways that a round can go.
+table Play     | is_real: Bool | held: Size | flops: Size | marks: Int {
+  right_denial | false         | 0          | 0           | 100
+  miss         | true          | 0          | 0           | 0
+  modest_claim | true          | 1          | 0           | 5
+  bold_claim   | true          | 1          | 0           | 95
+  fooled       | false         | 0          | 1           | 0
+  unlucky      | true          | 0          | 3           | 0
+  mixed        | true          | 1          | 1           | 80
+}
+
+fn Play.report(self) -> Report {
+  world = sample_world(has_effect: @is_real)
+  headline = Headline.of(world.this_year, in_town(0), 0) else panic("Ashby has a lead")
+  findings = List.filled(@held, Finding.held) + List.filled(@flops, Finding.vanished)
+  Report {
+    verdicts: findings.map(finding => Verdict { headline, fresh: headline.seen, finding }),
+    natures: [],
+    marks: @marks,
+    truth: world.truth,
+    glances: [],
+  }
+}
+
+fn expected_title(plays: [Play]) -> Title {
+  if plays.all(play => play is :right_denial | :miss) { return :skeptic }
+  marks = plays.sum(play => play.marks)
+  misses = plays.count(play => play is :miss)
+  flops = plays.count(play => play is :fooled | :unlucky | :mixed)
+  if marks < 200 and (flops == 0 or misses > flops) { :violet } else { title_for_marks(marks) }
+}
+
+test "every way that five rounds can go gets the title that fits" {
+  reports = Play.all.map(play => play.report())
+  ways = Play.all.size
+  for number in 0..ways.pow(5) {
+    plays = [0, 1, 2, 3, 4].map(digit => Play.all[number / ways.pow(digit) % ways])
+
+    // A game has a round of each kind.
+    if plays.all(play => play.is_real == plays[0].is_real) { continue }
+    game = game_with(plays.map(play => reports[Int(play)]))
+    expect (plays, title(game)) == (plays, expected_title(plays))
+  }
 }

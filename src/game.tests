@@ -8,6 +8,21 @@ pub fn game_in(take world: World, seed: Int) -> Game {
   Game { ..Game.new(seed), has_effect, round: Round.new(world) }
 }
 
+// A game that's over, whose rounds ended with these reports.
+pub fn game_with(reports: [Report]) -> Game {
+  last = reports[round_count - 1]
+  var has_effect = [false; round_count]
+  for index, report in reports { has_effect[index] = report.truth.effect is not none }
+  Game {
+    seed: 0,
+    charities: Charity.all.first_items(round_count),
+    has_effect,
+    index: round_count - 1,
+    round: Round.new(World { truth: last.truth, this_year: [], next_year: [] }),
+    past: reports.map(report => PastRound { charity: :choir, slice_count: 1, report }),
+  }
+}
+
 // Lets a scripted player cheat.
 pub fn planted_effect(game: Game) -> world.Effect? {
   deal(game.seed, game.index, game.has_effect[game.index]).truth.effect
