@@ -1,8 +1,5 @@
 # Notes
 
-## Open questions
-- The career title goes by marks alone. Saying "nothing works" five times without looking makes you a "Cherry Picker" with `--seed 10`, and a "Trusted Pair of Hands" with `--seed 14`. Should it go by how you played too?
-
 ## Rules that must always hold
 1. The truth is fixed before I start browsing, and nothing that I do changes it or next year's data.
 2. No screen gives away the truth or next year's data until my proposal is sent, and then I can't take it back.
@@ -12,6 +9,7 @@
 6. The recap counts every slice that I tried, once.
 7. Every game has a round with a real effect and a round of pure luck, where help changes nobody's chances.
 8. If I press q and change my mind, I lose nothing, and nothing has been bookmarked, tried, opened or sent.
+9. I'm never called a Cherry Picker or a Data Torturer unless a claim of mine flopped.
 
 ## Other rules
 - The view of everyone counts as the first slice tried. Passing through a slice with the arrows counts too, since its results are shown.

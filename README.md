@@ -32,6 +32,13 @@ A *lead* is how many percentage points the helped group is ahead. It gets one, t
 - A claim that's lucky twice keeps its marks, since the funder can't know.
 - Declaring that nothing works earns 100 if no effect was planted, and otherwise 0.
 
+## Titles
+A *miss* is a round with a real effect in which you said that nothing works. The first of these that fits gives your title:
+
+1. **Professional Skeptic,** if you said that nothing works in all five rounds, whatever your marks.
+2. **Shrinking Violet,** if you have under 200 marks, and either no flop at all, or more misses than rounds with a flop. A round with several flops counts once.
+3. **Funder's Darling** from 450 marks, **Trusted Pair of Hands** from 350, **Hopeful Applicant** from 200, **Cherry Picker** from 100, and otherwise **Data Torturer.**
+
 ## What's proved
 - Until the game is over, no key on any screen changes the round's truth, this year's data or next year's, or takes back an answer. Each new round comes from the seed alone, however you played the last.
 - Opening the question that q asks, and answering it, change nothing else in the game's state, such as the bookmarks, the slices tried, the answer or which screen you're on. In a window that's large enough, only the career screen quits without having asked, apart from Ctrl-C.
@@ -43,11 +50,12 @@ A *lead* is how many percentage points the helped group is ahead. It gets one, t
 - With no effect planted, everyone has the same chance, helped or not. An effect is 20 points on one trait or 40 on two, and adds that to the chance of just the helped people in its slice, on its measure.
 - A lead with a star is classed as luck just when the effect reached nobody who's counted in it. A claim is classed as luck just when that's so of this year's lead and, if it held, of next year's too.
 - A game is over after five rounds. It has then had both a real round and a round of luck, and each round is recorded with its own results.
+- You're never a Cherry Picker or a Data Torturer unless a claim of yours flopped. You're a Professional Skeptic just when you sent no claim in any round, and then at least one effect was real.
 
 The proofs are about the game's state, and stop short of what's drawn. Most cover only calls that don't panic, and they rely on Stet's libraries.
 
 ## What's checked as it runs
-- A round can't be left before it's answered, and a new game can't be started before the last is over.
+- A round can't be left before it's answered. Until a game is over, it can't be given a title, and a new one can't be started.
 - A year has at most a million people, which the proofs about counts and stars rely on.
 
 ## What's only tested
@@ -55,6 +63,6 @@ The proofs are about the game's state, and stop short of what's drawn. Most cove
 - That q opens its question, that only y quits there, that the screen comes back exactly as it was drawn, and the seed that's printed.
 - That no screen gives away the truth or next year early, by its words or its colors.
 - That next year's people are new, and that no two rounds have the same people.
-- The funder's reason for a flop, the game's total, and the career screen with its titles.
+- The funder's reason for a flop, the game's total, the rest of the rule for titles, and the career screen.
 - Everything about how often: that a third of effects are on two traits, that the people who are drawn follow their chances, and that luck earns stars as seldom as it should.
 - That the game is fair: a careful scripted player averages at least 70 marks a round, one who always says that nothing works 50, and a cherry picker at most 40.

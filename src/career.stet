@@ -1,5 +1,10 @@
 // What the player has become by the end of a game.
+import ./funder { flop_count }
 import ./game { Game }
+import ./round { Report }
+
+// It takes this many marks for a timid player not to be a Shrinking Violet.
+const respectable_marks = 200
 
 pub table Title | words: Str              | remark: Str {
   darling       | "Funder's Darling"      | "Your numbers are flattering and, disturbingly, true."
@@ -29,9 +34,21 @@ pub fn title(game: Game) -> Title {
     }
   }
 
-  // The skeptic's remark is true, and nobody who sent no claims gets a title for their claims.
+  // A skeptic is just someone who sent no claim. `is_over` claims that some effect was real.
   claim (result is :skeptic) == every past in game.past { past.report.verdicts.is_empty() }
-  claim if result is :skeptic { game.past.any(past => past.report.truth.effect is not none) }
 
-  title_for_marks(game.marks())
+  if game.past.all(past => past.report.said_nothing_works()) { return :skeptic }
+
+  misses = game.past.count(past => is_miss(past.report))
+  rounds_with_a_flop = game.past.count(past => flop_count(past.report.verdicts) > 0)
+  was_timid = rounds_with_a_flop == 0 or misses > rounds_with_a_flop
+  if was_timid and game.marks() < respectable_marks {
+    :violet
+  } else {
+    title_for_marks(game.marks())
+  }
+}
+
+fn is_miss(report: Report) -> Bool {
+  report.said_nothing_works() and report.truth.effect is not none
 }

@@ -39,7 +39,7 @@ pub fn show(edit app: App) {
 fn round_row(past: PastRound) -> Text {
   verdicts = past.report.verdicts
   held = verdicts.size - funder.flop_count(verdicts)
-  said = if verdicts.is_empty() {
+  said = if past.report.said_nothing_works() {
     "nothing works"
   } else {
     "{verdicts.size.with_noun("claim", "claims")}, {held} held"

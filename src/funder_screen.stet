@@ -56,7 +56,7 @@ pub fn show(edit app: App, opened: Size) {
     "A year later, the funder checks with {app.game.round.this_year().size.with_commas()} new people"
   )
   ui.column(gap: 1, padding: (1, 0), () => {
-    if report.verdicts.is_empty() { reply_to_nothing_works(report) }
+    if report.said_nothing_works() { reply_to_nothing_works(report) }
     for index, verdict in report.verdicts {
       ui.column(() => verdict_rows(app.game.charity(), verdict, is_open: index < opened))
     }

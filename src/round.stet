@@ -20,6 +20,8 @@ pub data Report {
   glances: List<Glance>,
 }
 
+pub fn Report.said_nothing_works(self) -> Bool { @verdicts.is_empty() }
+
 pub type Round {
   world: World,
   pub readonly slice: Slice,
