@@ -8,8 +8,11 @@
 5. I can bookmark up to three claims, and the funder tests just those, on the fresh year.
 6. The recap counts every slice that I tried, once.
 7. Every game has a round with a real effect and a round of pure luck, where help changes nobody's chances.
-8. If I press q and change my mind, I lose nothing, and nothing has been bookmarked, tried, opened or sent.
+8. If I press q and change my mind, I lose nothing, and nothing has been bookmarked, tried, asked, opened or sent.
 9. I'm never called a Cherry Picker or a Data Torturer unless a claim of mine flopped.
+10. I learn the sister charity's results only for the claims that were bookmarked when I asked for a second opinion, and I can ask only once a round and twice a game.
+11. Asking changes neither the truth nor anyone's results, and shows nothing of next year.
+12. If I never ask, each seed deals the same rounds, and earns the same marks and title, as before there were opinions.
 
 ## Other rules
 - The view of everyone counts as the first slice tried. Passing through a slice with the arrows counts too, since its results are shown.
@@ -21,6 +24,11 @@
 - A claim needs a lead of at least one point, but no star.
 - A proposal with no bookmarks is refused, and isn't taken to mean that nothing works. Declaring that nothing works sends no bookmarks.
 - A lead has some of the real effect only if the effect reached someone who's counted in it. The recap calls a claim luck if this year's lead had none, unless it held on a lead that had some. Any other claim is real, or partly real if it's about more kinds of people than the effect is.
+- The sister charity's people come from the seed alone, and are neither this year's nor next year's. The round's truth applies to them too.
+- With no opinions left and no bookmarks, o says that none are left.
+- Asking tries no slice. Only Esc leaves an opinion, so a second Enter can't skip it.
+- A sign belongs to a slice and a measure, so a claim that's dropped and bookmarked again gets its sign back.
+- The recap also lists each claim that I asked about and didn't send, with whether it would have held. If I said that nothing works, that's all of them.
 - In a window under 80 by 24, the game waits, and so does the question that q asks. Only quitting works.
 - The question that q asks never shows the seed, which would let me peek and then carry on.
 - Only a small y answers it with yes. A capital Y, Ctrl-Z or a paste goes back, like any other key.
