@@ -18,7 +18,7 @@ pub fn game_with(reports: [Report]) -> Game {
     charities: Charity.all.first_items(round_count),
     has_effect,
     index: round_count - 1,
-    round: Round.new(World { truth: last.truth, this_year: [], next_year: [] }),
+    round: Round.new(World { truth: last.truth, this_year: [], next_year: [], sister_year: [] }),
     past: reports.map(report => PastRound { charity: :choir, slice_count: 1, report }),
   }
 }
@@ -77,4 +77,27 @@ test "how a round is played makes no difference to the next" {
   idle.finish_round()
   busy.finish_round()
   expect idle.round == busy.round
+}
+
+// A number that changes if anything does in the truth, this year or next year, in any round.
+fn fingerprint(seed: Int) -> Int {
+  game = Game.new(seed)
+  var text = "{game.charities}"
+  for index in 0..round_count {
+    dealt = deal(seed, index, game.has_effect[index])
+    text.add("{dealt.truth}{dealt.this_year}{dealt.next_year}")
+  }
+
+  var hash = 0
+  for byte in text.bytes { hash = (hash * 131 + byte) % 1_000_000_007 }
+  hash
+}
+
+// These were taken before there were second opinions. Players pass seeds on, so they mustn't
+// change.
+test "a seed deals the rounds that it always has" {
+  (seed, expected) =
+    each((0, 775485359), (5, 340796083), (14, 579961353), (-3, 478350724), (999_999, 993494847))
+
+  expect fingerprint(seed) == expected
 }

@@ -30,14 +30,14 @@ pub fn world_with_dog_owner(is_helped_this_year: Bool, is_helped_next_year: Bool
   world.truth.effect = Effect { slice: Slice {}.with_level(:pet, 1), measure: 0, lift: 20 }
   owner = Person { levels: [0, 0, 0, 1, 0, 0], was_helped: false, succeeded: [true, false, false] }
   World {
-    truth: world.truth,
+    ..world,
     this_year: world.this_year + [Person { ..owner, was_helped: is_helped_this_year }],
     next_year: world.next_year + [Person { ..owner, was_helped: is_helped_next_year }],
   }
 }
 
 // This year, help looks good in Ashby, Brill and Crumley, and bad in Dimble. Next year it only
-// looks good in Ashby.
+// looks good in Ashby. So it does at the sister charity, which has nobody from Crumley.
 pub fn sample_world(has_effect: Bool) -> World {
   World {
     truth: Truth {
@@ -52,5 +52,8 @@ pub fn sample_world(has_effect: Bool) -> World {
       + town(1, (3, 10), (4, 10))
       + town(2, (8, 20), (6, 20))
       + town(3, (15, 50), (15, 50)),
+    sister_year: town(0, (55, 110), (27, 90))
+      + town(1, (4, 12), (5, 12))
+      + town(3, (20, 68), (21, 68)),
   }
 }

@@ -1,5 +1,5 @@
-// Invents what's really true of a charity, and then two years of participants who follow from it.
-// Nothing here takes any input from the player.
+// Invents what's really true of a charity, and then the participants who follow from it: two years
+// of its own, and one of a sister charity's. Nothing here takes any input from the player.
 import random { Rng }
 import ./people {
   Level, Measure, Person, Trait, level_count, max_year_size, measure_count, trait_count,
@@ -55,12 +55,19 @@ pub fn Truth.has_reached(self, year: [Person], slice: Slice, measure: Measure) -
     and year.any(person => slice.has(person) and effect.reaches(person, measure))
 }
 
-pub data World { truth: Truth, this_year: List<Person>, next_year: List<Person> }
-  where this_year.size <= max_year_size and next_year.size <= max_year_size
+pub data World {
+  truth: Truth,
+  this_year: List<Person>,
+  next_year: List<Person>,
+  sister_year: List<Person>,
+}
+  where this_year.size <= max_year_size and next_year.size <= max_year_size,
+    sister_year.size <= max_year_size
 
 pub fn World.draw(edit rng: Rng, has_effect: Bool) -> World {
   claim (result.truth.effect is not none) == has_effect
   claim result.this_year.size == 1600 and result.next_year.size == 1600
+  claim result.sister_year.size == 1600
 
   // An effect is 20 points for people who share one trait, or 40 for people who share two.
   claim if result.truth.effect is some(effect) {
@@ -72,7 +79,10 @@ pub fn World.draw(edit rng: Rng, has_effect: Bool) -> World {
   for edit chance in usual_chances { chance = rng.between(25, 45) }
   truth = Truth { usual_chances, effect: if has_effect { draw_effect(edit rng) } else { none } }
 
-  World { truth, this_year: draw_year(edit rng, truth), next_year: draw_year(edit rng, truth) }
+  // Drawing these in another order would change the rounds that every seed deals.
+  this_year = draw_year(edit rng, truth)
+  next_year = draw_year(edit rng, truth)
+  World { truth, this_year, next_year, sister_year: draw_year(edit rng, truth) }
 }
 
 fn draw_effect(edit rng: Rng) -> Effect {

@@ -33,6 +33,14 @@ test "next year has as many people, and they're new" {
   expect world.next_year.count(person => world.this_year.has(person)) < 100
 }
 
+test "the sister charity has as many people, and they're neither this year's nor next year's" {
+  world = world_of(each(0..20), each(false, true))
+  expect world.sister_year.size == 1600
+  for year in [world.this_year, world.next_year] {
+    expect world.sister_year.count(person => year.has(person)) < 100
+  }
+}
+
 test "with only luck, help changes no measure" {
   truth = Truth { usual_chances: [25, 35, 45], effect: none }
   people = many_years(truth)
