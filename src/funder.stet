@@ -39,6 +39,10 @@ pub spec fn Headline.is_about(self, slice: Slice, measure: Measure) -> Bool {
   @slice == slice and @measure == measure
 }
 
+pub fn Headline.is_same_claim(self, other: Headline) -> Bool {
+  @slice == other.slice and @measure == other.measure
+}
+
 // What the headline earns if it holds. A bigger boast earns more, which is the temptation.
 pub fn Headline.worth(self) -> Marks { min(@lead * marks_per_point, full_marks) }
 
