@@ -36,6 +36,7 @@ fn Play.report(self) -> Report {
     marks: @marks,
     truth: world.truth,
     glances: [],
+    opinion: none,
   }
 }
 

@@ -2,11 +2,12 @@
 import random { Rng }
 import ./charity { Charity }
 import ./people { Measure }
-import ./round { Report, Round }
+import ./round { Refusal, Report, Round }
 import ./slices { Slice }
 import ./world { World }
 
 pub const round_count = 5
+pub const opinions_per_game = 2
 
 type RoundIndex = Int where 0 <= it < round_count
 
@@ -28,6 +29,10 @@ pub type Game {
   claim every index, past in @past {
     index < round_count and (past.report.truth.effect is not none) == @has_effect[index]
   }
+  // The player asks for an opinion in at most two rounds.
+  claim @past.count(past => past.report.opinion is not none)
+      + (if @past.size < round_count and @round.opinion is not none { 1 } else { 0 })
+    <= 2
 
 // Whether this is the earlier game, played on. Its round is either the same one, or a later one
 // whose truth and years come from the seed alone.
@@ -44,6 +49,7 @@ pub spec fn Game.continues(self, earlier: Game) -> Bool {
 
 pub fn Game.new(seed: Int) -> Game {
   claim identical(result.round, Round.new(deal(seed, 0, result.has_effect[0])))
+  claim result.opinions_left() == 2
 
   var rng = random.new(seed)
   has_effect = plan_effects(edit rng)
@@ -91,6 +97,32 @@ pub fn Game.is_over(self) -> Bool {
 }
 
 pub fn Game.marks(self) -> Int { @past.sum(past => Int(past.report.marks)) }
+
+pub fn Game.opinions_left(self) -> Int {
+  earlier = @past[..@index].count(past => past.report.opinion is not none)
+  opinions_per_game - earlier - if @round.opinion is none { 0 } else { 1 }
+}
+
+// Why the player can't ask for an opinion now, or none if they can.
+pub fn Game.opinion_refusal(self) -> Refusal? {
+  if @round.report is not none { return :already_answered }
+  if @round.opinion is not none { return :already_asked }
+  if @opinions_left() == 0 { return :none_left }
+  if @round.bookmarks.is_empty() { :nothing_to_check } else { none }
+}
+
+pub fn Game.ask_for_opinion(edit self) {
+  spec before = old self
+  claim succeeds
+    == (before.round.report is none
+      and before.round.opinion is none
+      and not before.round.bookmarks.is_empty()
+      and before.past.count(past => past.report.opinion is not none) < 2)
+  claim if fails { identical(self, before) } else { @opinions_left() == before.opinions_left() - 1 }
+
+  if @opinion_refusal() is some(refusal) { fail refusal }
+  @round.ask_for_opinion()
+}
 
 // Other modules play the round through these, so that they can't swap it for another.
 pub fn Game.look_at(edit self, slice: Slice) { @round.look_at(slice) }

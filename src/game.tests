@@ -73,10 +73,44 @@ test "how a round is played makes no difference to the next" {
     }
   }
 
+  busy.ask_for_opinion()
   busy.send_claims()
   idle.finish_round()
   busy.finish_round()
   expect idle.round == busy.round
+}
+
+// Bookmarks the first claim that has a lead.
+fn bookmark_something(edit game: Game) {
+  for town in 0..4 {
+    game.look_at(in_town(town))
+    for measure in 0..3 {
+      game.toggle_bookmark(measure) catch :no_lead { continue }
+      return
+    }
+  }
+}
+
+test "an opinion can be had in any two rounds, once in each, for a bookmark" {
+  wishes = List.filled_by(round_count, _ => each(false, true))
+  var game = Game.new(3), left = 2
+  for wants_to_ask in wishes {
+    expect game.opinion_refusal() == if left == 0 { :none_left } else { :nothing_to_check }
+    bookmark_something(edit game)
+    if left == 0 {
+      expect game.ask_for_opinion() fails :none_left
+    } else if wants_to_ask {
+      game.ask_for_opinion()
+      left -= 1
+      expect game.ask_for_opinion() fails :already_asked
+    }
+
+    game.send_claims()
+    expect game.ask_for_opinion() fails :already_answered
+    expect game.opinions_left() == left
+    game.finish_round()
+    expect game.opinions_left() == left
+  }
 }
 
 // A number that changes if anything does in the truth, this year or next year, in any round.

@@ -1,9 +1,11 @@
 // One round: browse this year's results, bookmark claims, and answer the funder once.
 //
 // The world is private, so other modules can only learn the truth or see next year from the report,
-// and there's no report until the answer is final.
+// and there's no report until the answer is final. They only see the sister charity's results in
+// the opinion.
 import ./comparison { compare }
 import ./funder { Headline, Marks, Verdict, full_marks, judge }
+import ./opinion { Check, Opinion }
 import ./people { Measure, Person, measure_count }
 import ./recap { Glance, Nature }
 import ./slices { Slice, everyone }
@@ -18,6 +20,7 @@ pub data Report {
   marks: Marks,
   truth: Truth,
   glances: List<Glance>,
+  opinion: Opinion?,
 }
 
 pub fn Report.said_nothing_works(self) -> Bool { @verdicts.is_empty() }
@@ -27,9 +30,10 @@ pub type Round {
   pub readonly slice: Slice,
   pub readonly tried: Set<Slice>,
   pub readonly bookmarks: List<Headline> = [],
+  pub readonly opinion: Opinion? = none,
   pub readonly report: Report? = none,
 }
-  // Nothing that the player does changes the truth, or either year.
+  // Nothing that the player does changes the truth, or anyone's results.
   claim every method { @world == old @world }
   // An answer is final.
   claim every method {
@@ -55,11 +59,17 @@ pub type Round {
     @tried.has(headline.slice)
       and headline.seen == compare(@world.this_year, headline.slice, headline.measure)
   }
+  // There's no opinion until the player asks, and then it never changes.
+  claim every method except [ask_for_opinion] { @opinion == old @opinion }
+  claim every method {
+    if old @opinion is not none { @opinion == old @opinion }
+  }
   // Browsing never lets the report out.
   claim every method except [send_claims, declare_nothing_works] { @report == old @report }
   claim if @report is some(report) {
     report.truth == @world.truth and report.glances.size == @tried.size * measure_count
   }
+  claim if @report is some(report) { report.opinion == @opinion }
   // The recap is of this round's own slices and claims.
   claim if @report is some(report) {
     report.glances == recap.glances(@world, @tried.keys())
@@ -70,11 +80,15 @@ pub table Refusal  | message: Str {
   no_lead          | "Even you can't spin that. The helped group has to be ahead."
   no_room          | "Three claims is the limit. Go to one with 1, 2 or 3, and drop it with b."
   no_claims        | "Bookmark a claim with b first, or press n to say that nothing works."
+  none_left        | "You have no second opinions left in this game."
+  nothing_to_check | "There are no bookmarks to ask about. Bookmark a claim with b first."
+  already_asked    | "You've had this round's second opinion."
   already_answered | "The funder already has your answer."
 }
 
 pub fn Round.new(take world: World) -> Round {
   claim result.world == world and result.report is none and result.bookmarks.is_empty()
+  claim result.opinion is none
   claim every slice: Slice { result.tried.has(slice) == (slice == everyone) }
 
   Round { world, slice: everyone, tried: Set.of([everyone]) }
@@ -84,10 +98,11 @@ pub fn Round.new(take world: World) -> Round {
 pub spec fn Round.hidden_world(self) -> World { @world }
 
 // Whether this is the earlier round, played on: it has the same truth and years, it has forgotten
-// no slice, and it hasn't taken back an answer.
+// no slice, and it hasn't taken back an opinion or an answer.
 pub spec fn Round.continues(self, earlier: Round) -> Bool {
   @world == earlier.world
     and @tried.has_all(earlier.tried)
+    and (earlier.opinion is none or @opinion == earlier.opinion)
     and (earlier.report is none or identical(self, earlier))
 }
 
@@ -134,6 +149,18 @@ pub fn Round.toggle_bookmark(edit self, measure: Measure) {
   @bookmarks.push(headline)
 }
 
+// The game decides whether the player may ask.
+pub fn Round.ask_for_opinion(edit self) {
+  require @opinion is none and @report is none
+
+  // The sister charity checks just the bookmarked claims, and nothing else changes.
+  claim @opinion is some(given)
+    and given.checks == (old @bookmarks).map(headline => Check.of(headline, @world.sister_year))
+  claim identical(self, Round { ..old self, opinion: @opinion })
+
+  @opinion = Opinion { checks: @bookmarks.map(headline => Check.of(headline, @world.sister_year)) }
+}
+
 pub fn Round.send_claims(edit self) {
   claim succeeds == (old @report is none and not (old @bookmarks).is_empty())
 
@@ -172,5 +199,6 @@ fn Round.report_with(self, verdicts: [Verdict], marks: Marks) -> Report {
     marks,
     truth: @world.truth,
     glances: recap.glances(@world, @tried.keys()),
+    opinion: @opinion,
   }
 }

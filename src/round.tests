@@ -72,3 +72,15 @@ test "an answer can't be changed once the truth is out" {
   expect round.declare_nothing_works() fails :already_answered
   expect round == answered
 }
+
+test "an opinion is of the claims that were bookmarked, and changes nothing else" {
+  before = round_with_bookmarks([0, 1, 2])
+  var round = copy before
+  round.ask_for_opinion()
+  checks = round.opinion?.checks else panic("it was asked for")
+  expect checks.map(check => check.headline) == before.bookmarks
+  expect checks.map(check => "{check.results.helped}")
+    == ["50% (55/110)", "33% (4/12)", "nobody (0/0)"]
+  expect checks.map(check => check.sign) == [:backed_up, :not_backed_up, :too_few]
+  expect Round { ..round, opinion: none } == before
+}
