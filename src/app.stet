@@ -12,6 +12,8 @@ pub type Screen =
   | browse
   | people(selected_row: Size)
   | help
+  | confirm_opinion
+  | opinion
   | confirm(Answer)
   | verdicts(opened: Size)  // Next year's results are opened one claim at a time.
   | recap
@@ -56,6 +58,23 @@ pub fn App.go_to_bookmark(edit self, index: Size) {
   (slice, measure) = (headline.slice, headline.measure)
   @game.look_at(slice)
   @measure = measure
+}
+
+// An opinion that has been given is shown again for free.
+pub fn App.open_opinion(edit self) {
+  match @game.opinion_refusal() {
+    none => @screen = :confirm_opinion
+    some(:already_asked) => @screen = :opinion
+    some(refusal) => @refusal = refusal
+  }
+}
+
+pub fn App.ask_for_opinion(edit self) {
+  @game.ask_for_opinion() catch refusal {
+    panic("an opinion was confirmed that can't be given: {refusal.message}")
+  }
+
+  @screen = :opinion
 }
 
 pub fn App.ask_to_send_claims(edit self) {

@@ -37,12 +37,13 @@ pub fn show(edit app: App) {
     ("c", "clear"),
     ("t", "table"),
     ("1-3", "go to claim"),
+    ("?", "help"),
   ])
   look.key_hints([
     ("b", if is_bookmarked { "drop claim" } else { "bookmark" }),
+    ("o", "second opinion"),
     ("s", "send proposal"),
     ("n", "nothing works"),
-    ("?", "help"),
     ("q", "quit"),
   ])
   handle_keys(edit app)
@@ -67,6 +68,7 @@ fn handle_keys(edit app: App) {
   if ui.is_pressed(:char('t')) { app.screen = :people(0) }
   if ui.is_pressed(:char('?')) { app.screen = :help }
   if ui.is_pressed(:char('b')) or ui.is_pressed(:char(' ')) { app.toggle_bookmark() }
+  if ui.is_pressed(:char('o')) { app.open_opinion() }
   if ui.is_pressed(:char('s')) { app.ask_to_send_claims() }
   if ui.is_pressed(:char('n')) { app.screen = :confirm(:nothing_works) }
   for index, digit in "123".char_list() {
@@ -145,6 +147,7 @@ fn bookmark_row(app: App, index: Size) {
     if is_current { run(" ▸ {index + 1} ", accent) } else { run("   {index + 1} ") },
     look.lead_with_stars(headline.seen),
     run("  {look.both_rates(headline.seen)}  ", muted),
+    look.sign_symbol(app.game.round.opinion?.sign(headline)),
     run(wording.claim_name(app.game.charity(), headline)),
   ])
 }

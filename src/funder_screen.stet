@@ -2,7 +2,6 @@
 import extra/term_ui as ui
 import ./app { Answer, App }
 import ./charity { Charity }
-import ./comparison { Comparison }
 import ./funder { Finding, Verdict, flop_cost, full_marks }
 import ./look { bad, glitter, good, line, muted, run, strong }
 import ./round { Report }
@@ -96,22 +95,17 @@ table stamp(finding: Finding) -> (Str, Str) {
 
 fn verdict_rows(charity: Charity, verdict: Verdict, is_open: Bool) {
   ui.text(wording.boast(charity, verdict.headline), style: strong)
-  year_row("You saw  ", verdict.headline.seen)
+  look.year_row("You saw  ", verdict.headline.seen)
   if not is_open {
     return ui.column(height: :fixed(2), () => ui.label("  Next year  (sealed)", style: muted))
   }
 
-  year_row("Next year", verdict.fresh)
+  look.year_row("Next year", verdict.fresh)
   (word, remark) = stamp(verdict.finding)
   line([
     run("  {word.pad_end(11)}", if verdict.finding is :held { good } else { bad }),
     run(remark),
   ])
-}
-
-fn year_row(title: Str, results: Comparison) {
-  rates = "helped {"{results.helped}".pad_end(16)}no help {"{results.others}".pad_end(16)}"
-  line([run("  {title}  ", muted), run(rates), look.lead_with_stars(results)])
 }
 
 fn marks_row(report: Report) {

@@ -2,6 +2,7 @@
 import extra/term_ui as ui
 import extra/tui { Run, Style }
 import ./comparison { Comparison, Rate }
+import ./opinion { Sign }
 import ./wording
 
 pub const plain = Style {}
@@ -57,3 +58,22 @@ pub fn lead_with_stars(results: Comparison) -> Run {
   style = if results.looks_impressive() { glitter } else if lead > 0 { plain } else { muted }
   run("{wording.signed(lead).pad_start(3)} {wording.stars(results.stars()).pad_end(3)}", style)
 }
+
+pub fn year_row(title: Str, results: Comparison) {
+  rates = "helped {"{results.helped}".pad_end(16)}no help {"{results.others}".pad_end(16)}"
+  line([run("  {title}  ", muted), run(rates), lead_with_stars(results)])
+}
+
+table sign_style(sign: Sign) -> Style {
+  :backed_up     => good
+  :too_few       => strong
+  :not_backed_up => bad
+}
+
+// This goes before a claim's name, and is empty if the claim is unchecked.
+pub fn sign_symbol(sign: Sign?) -> Run {
+  given = sign else return run("")
+  run("{given.symbol} ", sign_style(given))
+}
+
+pub fn sign_with_words(sign: Sign) -> Run { run("{sign.symbol} {sign.words}", sign_style(sign)) }

@@ -76,6 +76,8 @@ const places: List<Text> = [
   "\r?",
   "\rn",
   "\rn\r",
+  "\r{down}{right.repeat(3)}bo",
+  "\r{down}{right.repeat(3)}bo\r",
   "\r{down}{right.repeat(3)}bs",
   "\r{down}{right.repeat(3)}bs\r",
   "\r{down}{right.repeat(3)}bs\r\r",
@@ -109,8 +111,8 @@ test "after q, any key but y goes back to the same screen, and does nothing else
 }
 
 // Enter comes up more often, so that a short run reaches the funder.
-const game_keys: List<Text> =
-  [up, down, left, right, page_down, escape] + "\tbbct?1ssn\r\r\r\r".char_list().map(key => "{key}")
+const game_keys: List<Text> = [up, down, left, right, page_down, escape]
+  + "\tbbct?1ossn\r\r\r\r".char_list().map(key => "{key}")
 
 // Each is a key to play, and then one to answer the question with.
 type Presses = List<(u8, u8)> where it.size <= 40

@@ -23,6 +23,8 @@ table Move     | key: Str {
   go_to_second | "2"
   go_to_third  | "3"
   nearly_quit  | "qb"
+  nearly_ask   | "o{escape}"
+  ask          | "o\r{escape}"
 }
 
 type Moves = List<Move> where it.size <= 40
@@ -35,6 +37,7 @@ data Model {
   trait: Int = 0,
   pick: Pick = Pick {},
   bookmarks: List<Pick> = [],
+  asked: List<Pick> = [],
   tried: Set<[Int; 6]> = Set.of([[0; 6]]),
 }
 
@@ -55,7 +58,8 @@ fn Model.make(edit self, move: Move) {
     :go_to_first => @pick = @bookmarks.get(0) else @pick
     :go_to_second => @pick = @bookmarks.get(1) else @pick
     :go_to_third => @pick = @bookmarks.get(2) else @pick
-    :nearly_quit => {}
+    :nearly_quit | :nearly_ask => {}
+    :ask => if @asked.is_empty() { @asked = @bookmarks }
   }
 
   @tried.add(@pick.choices)
@@ -139,6 +143,18 @@ fn lines_with_counts(screen: Str) -> List<Text> {
 
 fn unwrapped(screen: Str) -> Text { screen.replace("\n", " ") }
 
+// A claim's sign, as its symbol and its words.
+fn Model.sign(self, pick: Pick) -> (Str, Str)? {
+  if not @asked.has(pick) { return none }
+  results = count(@world.sister_year, pick)
+  if results.helped.total == 0 or results.others.total == 0 { return ("?", "Too few to say") }
+  if @passes(@world.sister_year, pick) { ("✓", "Backed up") } else { ("✗", "Not backed up") }
+}
+
+fn Model.symbol(self, pick: Pick) -> Text { "{(@sign(pick) else return "").0} " }
+
+fn Pick.name(self) -> Text { "{@label()}: {@slice().name()}" }
+
 // A level that has been tried shows its best stars, on any measure.
 fn Model.choice_text(self, trait: Trait, choice: Int) -> Text {
   name = if choice == 0 { "Any" } else { trait.levels[choice - 1] }
@@ -155,6 +171,9 @@ fn Model.expect_browsing(self, screen: Str) {
     choices = [0, 1, 2, 3, 4].map(choice => @choice_text(trait, choice)).join(" ")
     expect screen.lines()[2 + index] == "{pointer(index == @trait)}{trait.title} {choices}"
   }
+
+  opinions = if @asked.is_empty() { "2 opinions" } else { "1 opinion" }
+  expect screen.lines()[0].ends_with("· {opinions} left")
 
   current = @this_year(@pick)
   in_slice = current.helped.total + current.others.total
@@ -176,12 +195,12 @@ fn Model.expect_browsing(self, screen: Str) {
   for index, pick in @bookmarks {
     results = @this_year(pick)
     numbers = "{pointer(pick == @pick)}{index + 1} {lead_text(results)} {rates_text(results)}"
-    row = "{numbers} {pick.label()}: {pick.slice().name()}"
+    row = "{numbers} {@symbol(pick)}{pick.name()}"
 
     // Only the slice's name may be cut short.
     shown = lines[6 + index]
     expect shown == row or (shown.ends_with("…") and row.starts_with(shown.trim_suffix("…")))
-    expect shown.starts_with("{numbers} {pick.label()}: ")
+    expect shown.starts_with("{numbers} {@symbol(pick)}{pick.label()}: ")
   }
 }
 
@@ -198,6 +217,23 @@ fn Model.expect_table(self, screen: Str) {
   expect screen.lines()[3..3 + rows.size].map(line => Text(line.trim_suffix(scroll_bar))) == rows
 }
 
+// What o shows: the round's opinion, or else the bookmarks that it would be of.
+fn Model.expect_opinion(self, screen: Str) {
+  if @asked.is_empty() and @bookmarks.is_empty() { return @expect_browsing(screen) }
+  expect screen.contains("Get a second opinion?") == @asked.is_empty()
+
+  picks = if @asked.is_empty() { @bookmarks } else { @asked }
+  expect lines_with_counts(screen).size == picks.size + @asked.size
+  for pick in picks {
+    var rows = "\n{pick.name()}\nThis year {year_text(@this_year(pick))}\n"
+    if @sign(pick) is some((symbol, words)) {
+      rows.add("Sister charity {year_text(count(@world.sister_year, pick))}\n{symbol} {words}")
+    }
+
+    expect screen.contains(rows)
+  }
+}
+
 fn browse(edit player: Player, edit model: Model, moves: [Move]) {
   model.expect_browsing(player.press(""))
   for move in moves {
@@ -207,12 +243,16 @@ fn browse(edit player: Player, edit model: Model, moves: [Move]) {
 
   model.expect_table(player.press("t"))
   model.expect_browsing(player.press("t"))
+  model.expect_opinion(player.press("o"))
+  model.expect_browsing(player.press(escape))
 }
 
-fn Model.holds(self, pick: Pick) -> Bool {
-  fresh = count(@world.next_year, pick)
+fn Model.passes(self, year: [Person], pick: Pick) -> Bool {
+  fresh = count(year, pick)
   fresh.stars() > 0 and 2 * (lead(fresh) else 0) >= @claimed(pick)
 }
+
+fn Model.holds(self, pick: Pick) -> Bool { @passes(@world.next_year, pick) }
 
 fn Model.worth(self, pick: Pick) -> Int { min(5 * @claimed(pick), 100) }
 
@@ -352,6 +392,7 @@ test "the screens agree with the model for a player who finds the planted effect
 
   // It's bookmarked on every measure that has a lead, so there are flops too.
   for _ in 0..3 { moves += [Move.bookmark, Move.measure_on] }
+  if each(false, true) { moves.push(:ask) }
   play_round(seed, moves)
 }
 
@@ -365,5 +406,6 @@ test "the screens agree with the model for a player who digs into narrow slices"
     moves.push(if rng.below(2) == 0 { :trait_above } else { :trait_below })
   }
 
+  if each(false, true) { moves.push(:ask) }
   play_round(seed, moves)
 }

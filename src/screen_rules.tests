@@ -1,12 +1,12 @@
 // The rules in NOTES.md, checked on whatever the screen shows while keys are pressed at random.
 import ./app { App }
 import ./player { Player, browsing, browsing_in, down, escape, left, right, up }
-import ./samples { sample_world }
+import ./samples { in_town, sample_world }
 import ./world { Truth, World }
 
 // Bookmarks and Enter come up more often, so that a short run reaches the funder.
-const keys: List<Text> =
-  [up, down, left, right, right, escape] + "\tbbbct?123ssnq\r\r\r\r".char_list().map(key => "{key}")
+const keys: List<Text> = [up, down, left, right, right, escape]
+  + "\tbbbct?123oossnq\r\r\r\r".char_list().map(key => "{key}")
 
 type Presses = List<u8> where it.size <= 60
 
@@ -38,12 +38,14 @@ test "every percentage has its counts, whatever is pressed" (
 test "every percentage has its counts, from a full proposal to the recap" {
   var player = browsing()
   player.session.resize((each(80, 100, 130, 150, 200), 24))
-  for step in ["{down}{right}b{right}b{right}b", "n", escape, "s", "\r", "\r", "\r", "\r", "\r"] {
+  steps: List<Text> = ["{down}{right}b{right}b{right}b", "o", each("", "\r"), escape, "n", escape]
+  for step in steps + ["s", "\r", "\r", "\r", "\r", "\r"] {
     expect_exact_counts(player.press(step))
   }
 }
 
-// Plays two rounds that have only this year in common, from the briefing until the answer is sent.
+// Plays two rounds that have only this year and the sister charity in common, from the briefing
+// until the answer is sent.
 fn expect_no_hints(pressed: [Text]) {
   var real = browsing(has_effect: true)
   var luck = browsing_in(World {
@@ -66,8 +68,29 @@ test "until the answer is sent, no screen depends on the truth or on next year" 
 }
 
 test "no screen hints at the truth, in the slice that has the effect or beside it" {
-  tour = "btt??s{escape}n{escape}qq\tb\t\t".char_list().map(key => "{key}")
+  tour = "btt??o\r{escape}s{escape}n{escape}qq\tb\t\t".char_list().map(key => "{key}")
   expect_no_hints([down] + List.filled(5, tour + [right]).flat_map(part => part))
+}
+
+// Plays two rounds whose sister charities have only Brill's people in common, and then answers.
+fn expect_no_more_of_sister(start: Str, pressed: [Text]) {
+  var world = sample_world(has_effect: true)
+  var first = browsing_in(world)
+  world.sister_year.retain(person => in_town(1).has(person))
+  var second = browsing_in(world)
+  for key in [Text(start)] + pressed + ["q{escape}{escape}s"] + List.filled(5, Text("\r")) {
+    expect first.frame_after(key).runs() == second.frame_after(key).runs()
+  }
+}
+
+test "no screen depends on the sister charity's people until I ask" (presses: Presses) {
+  pressed = presses.map(press => keys[press % keys.size])
+  expect_no_more_of_sister("bo", [Text(escape)] + pressed.filter(key => key != "o"))
+}
+
+test "once I've asked, no screen depends on those whom I didn't ask about" (presses: Presses) {
+  ask_about_brill = "{down}{right}{right}bo\r{escape}"
+  expect_no_more_of_sister(ask_about_brill, presses.map(press => keys[press % keys.size]))
 }
 
 test "the recap counts the different slices that were on the screen" (seed: u8, presses: Presses) {

@@ -8,6 +8,7 @@ import ./funder_screen
 import ./game { Game, round_count }
 import ./help_screen
 import ./look
+import ./opinion_screen
 import ./people_screen
 import ./quit_screen
 import ./recap_screen
@@ -66,6 +67,8 @@ fn show_screen(edit app: App) {
     :browse => browse_screen.show(edit app)
     :people(selected_row) => people_screen.show(edit app, selected_row)
     :help => help_screen.show(edit app)
+    :confirm_opinion => opinion_screen.confirm(edit app)
+    :opinion => opinion_screen.show(edit app)
     :confirm(answer) => funder_screen.confirm(edit app, answer)
     :verdicts(opened) => funder_screen.show(edit app, opened)
     :recap => recap_screen.show(edit app)
@@ -75,8 +78,9 @@ fn show_screen(edit app: App) {
 
 fn title_bar(game: Game) {
   if game.is_over() { return look.title_bar("Find a Flattering Number", "") }
+  opinions = game.opinions_left().with_noun("opinion", "opinions")
   look.title_bar(
     game.charity().title,
-    "Round {game.index + 1} of {round_count} · {game.marks()} marks so far",
+    "Round {game.index + 1} of {round_count} · {game.marks()} marks so far · {opinions} left",
   )
 }

@@ -1,0 +1,113 @@
+import ./app { App }
+import ./player { Player, browsing, down, escape, left, right }
+
+// "Happier: Crumley" and "Up early: Brill", in the first round of `--seed 5`.
+const bookmark_crumley = "\r{down}{right.repeat(3)}b"
+const then_brill = "{left}\t\tb"
+
+fn seed_5_after(keys: Str) -> Player {
+  var player = Player.new(App.new(5))
+  _ = player.press(keys)
+  player
+}
+
+const crumley_opinion = """
+  Happier: Crumley
+  This year helped 55% (115/210) no help 36% (67/187) +19 ★★★
+  Sister charity helped 51% (111/216) no help 34% (62/185) +17 ★★★
+  ✓ Backed up
+  """
+
+test "o is refused without a bookmark, and says why" {
+  screen = seed_5_after("\r").press("o")
+  expect screen.contains("There are no bookmarks to ask about.")
+  expect screen.contains("Who counts?") and screen.contains("2 opinions left")
+}
+
+test "o lists the bookmarks, and going back spends nothing" {
+  var player = seed_5_after(bookmark_crumley + then_brill)
+  before = player.frame_after("").runs()
+  question = player.press("o")
+  expect question.contains("Get a second opinion?")
+  expect question.contains("Happier: Crumley\nThis year helped 55% (115/210) no help 36% (67/187)")
+  expect question.contains("Up early: Brill\nThis year helped 45% (89/197) no help 34% (62/183)")
+
+  expect player.frame_after(each("", "q\r") + escape).runs() == before
+  expect player.press("").contains("2 opinions left")
+  expect player.press("s\r\r\r").contains("\n75 of 100 marks")
+}
+
+test "Enter spends an opinion on every bookmark, and Esc goes back to the same slice" {
+  var player = seed_5_after(bookmark_crumley + then_brill)
+  opinion = player.press("o\r")
+  expect opinion.contains("1 opinion left") and opinion.contains(crumley_opinion)
+  expect opinion.contains("Up early: Brill\nThis year helped 45% (89/197) no help 34% (62/183)")
+  expect player.press("\r") == opinion
+
+  screen = player.press(escape)
+  expect screen.contains("[Brill]") and screen.contains("▸ Up early")
+  expect screen.contains("4 slices tried") and screen.contains("1 opinion left")
+  expect screen.contains(") ✓ Happier: Crumley") and screen.contains(") ✗ Up early: Brill")
+}
+
+test "a later bookmark is unchecked, and one that's dropped gets its sign back" {
+  var player = seed_5_after("{bookmark_crumley}o\r{escape}")
+  expect player.press(then_brill).contains("(62/183) Up early: Brill")
+
+  opinion = player.press("o")
+  expect opinion.contains(crumley_opinion) and not opinion.contains("Brill")
+  expect opinion.contains("1 opinion left")
+
+  expect not player.press("{escape}1b").contains("✓")
+  expect player.press("b").contains("2 +19 ★★★ 55% (115/210) v 36% (67/187) ✓ Happier: Crumley")
+  expect player.press("s\r\r\r").contains("\n75 of 100 marks")
+}
+
+test "each sign has its words, and shows on its bookmark" {
+  var player = browsing()
+  opinion = player.press("{down}{right}b{right}b{right}bo\r")
+  expect opinion.contains("helped 50% (55/110) no help 30% (27/90) +20 ★★\n✓ Backed up")
+  expect opinion.contains("helped 33% (4/12) no help 42% (5/12) -9\n✗ Not backed up")
+  expect opinion.contains("helped nobody (0/0) no help nobody (0/0) too few\n? Too few to say")
+  expect opinion.contains("decides whether it holds.")
+
+  screen = player.press(escape)
+  for claim_name in ["✓ Braver: Ashby", "✗ Braver: Brill", "? Braver: Crumley"] {
+    expect screen.contains(claim_name)
+  }
+}
+
+// "Saved up: Everyone" and "Got a job: 65+, No pet", in the first round of `--seed 14`.
+const bookmark_two_flukes = "\rb{left}{down.repeat(3)}{left}\tb"
+
+// Bookmarks whichever claims about everyone have a lead.
+const bookmark_everyone = "\rb\tb\tb"
+
+test "the sister charity has 1,600 people" {
+  opinion = Player.new(App.new(14)).press("{bookmark_two_flukes}o\r")
+  expect opinion.contains(
+    "Got a job: 65+, No pet\nThis year helped 58% (26/45) no help 35% (19/55)"
+  )
+
+  everyone = opinion.lines().first_where(line => line.starts_with("Sister")) else panic("no row")
+  totals = everyone.split('/').list()[1..].filter_map(part => part.cut(')').0.to_int())
+  expect totals.size == 2 and totals.sum() == 1600
+}
+
+test "two opinions last a game, and a new game has two again" {
+  var player = Player.new(App.new(14))
+  expect player.press("{bookmark_two_flukes}o\r{escape}n\r\r\r").contains("1 opinion left")
+
+  opinion = player.press("{bookmark_everyone}o\r")
+  expect opinion.contains("The sister charity's opinion") and opinion.contains("0 opinions left")
+  expect player.press("{escape}\tb\tb\tb").count("(empty)") == 3
+  expect player.press("o") == opinion
+
+  none_left = "You have no second opinions left"
+  expect player.press("{escape}n\r\r\r\ro").contains(none_left)
+  screen = player.press("{left}b\tb\tbo")
+  expect screen.contains(none_left) and screen.count("(empty)") < 3
+
+  expect player.press("n\r\r\r" + "\rn\r\r\r".repeat(2)).contains("Your career")
+  expect player.press("p").contains("2 opinions left")
+}
