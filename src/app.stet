@@ -87,7 +87,7 @@ pub fn App.send(edit self, answer: Answer) {
   claim @game.round.report is some(report) and match answer {
     :claims => report.verdicts
         == (old @game.round.bookmarks).map(headline => judge(headline, world.next_year))
-      and report.marks == marks_for_claims(report.verdicts)
+      and report.marks == marks_for_claims(report.verdicts, old @game.round.opinion)
     :nothing_works => report.marks == if world.truth.effect is none { 100 } else { 0 }
   }
 

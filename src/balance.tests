@@ -31,7 +31,7 @@ fn marks(world: World, sent: [Headline]) -> Int {
     return funder.marks_for_nothing_works(world.truth.effect is not none)
   }
 
-  funder.marks_for_claims(sent.map(headline => judge(headline, world.next_year)))
+  funder.marks_for_claims(sent.map(headline => judge(headline, world.next_year)), opinion: none)
 }
 
 fn cherry_picked(found: [Headline]) -> List<Headline> {

@@ -1,5 +1,6 @@
 import ./funder { Finding, Headline, Verdict }
 import ./game { game_with }
+import ./opinion { Check, Opinion }
 import ./round { Report }
 import ./samples { in_town, sample_world }
 
@@ -59,4 +60,19 @@ test "every way that five rounds can go gets the title that fits" {
     game = game_with(plays.map(play => reports[Int(play)]))
     expect (plays, title(game)) == (plays, expected_title(plays))
   }
+}
+
+test "a flop that cost nothing is still a flop" {
+  reports =
+    [Play.modest_claim, :modest_claim, :modest_claim, :right_denial].map(play => play.report())
+  expect title(game_with(reports + [Play.modest_claim.report()])) is :violet
+
+  var excused = Play.fooled.report()
+  headline = excused.verdicts[0].headline
+  excused.opinion = Opinion {
+    checks: [Check { headline, results: headline.seen, sign: :backed_up }],
+  }
+
+  expect funder.cost_of_flops(excused.verdicts, excused.opinion) == 0
+  expect title(game_with(reports + [excused])) is :cherry_picker
 }

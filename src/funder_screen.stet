@@ -2,7 +2,7 @@
 import extra/term_ui as ui
 import ./app { Answer, App }
 import ./charity { Charity }
-import ./funder { Finding, Verdict, flop_cost, full_marks }
+import ./funder { Finding, Verdict, full_marks }
 import ./look { bad, glitter, good, line, muted, run, strong }
 import ./round { Report }
 import ./wording
@@ -41,10 +41,11 @@ fn list_stakes(app: App) {
         run("{look.both_rates(headline.seen)}  ", muted),
         run("{wording.marks(headline.worth())} if it holds", glitter),
       ])
+      look.flop_row(app.game.round.opinion?.sign(headline))
     })
   }
 
-  ui.text("Only the best claim that holds is paid for. Each flop costs {flop_cost} marks.")
+  ui.text("Only the best claim that holds is paid for.")
 }
 
 // Shows next year's results for the first `opened` claims.
@@ -113,6 +114,7 @@ fn marks_row(report: Report) {
   best = funder.best_worth(report.verdicts)
   flops = funder.flop_count(report.verdicts)
   if best == 0 or flops == 0 { return line([total]) }
-  cost = "{flop_cost * flops} for {flops.with_noun("flop", "flops")}"
+  cost =
+    "{funder.cost_of_flops(report.verdicts, report.opinion)} for {flops.with_noun("flop", "flops")}"
   line([total, run("  ({best} for the best claim, less {cost})", muted)])
 }

@@ -33,7 +33,7 @@ pub fn show(edit app: App) {
     () => ui.text(
       "A claim holds if next year it earns a star, with at least half of the lead that you claimed. "
         + "Your best claim that holds earns {marks_per_point} marks for each point that you claimed, up to {full_marks}. "
-        + "Each flop costs {flop_cost}.\n\n"
+        + "Each flop costs {flop_cost(none)}.\n\n"
         + "Saying that nothing works earns {full_marks} if nothing does, and otherwise 0."
     ),
   )

@@ -2,6 +2,7 @@
 import extra/term_ui as ui
 import extra/tui { Run, Style }
 import ./comparison { Comparison, Rate }
+import ./funder { flop_cost }
 import ./opinion { Sign }
 import ./wording
 
@@ -76,4 +77,8 @@ pub fn sign_symbol(sign: Sign?) -> Run {
   run("{given.symbol} ", sign_style(given))
 }
 
-pub fn sign_with_words(sign: Sign) -> Run { run("{sign.symbol} {sign.words}", sign_style(sign)) }
+// Such as "✓ Backed up, so a flop costs nothing".
+pub fn flop_row(sign: Sign?) {
+  words = if sign is some(given) { run(given.words, sign_style(given)) } else { run("Unchecked") }
+  line([sign_symbol(sign), words, run(", so a flop costs {wording.cost(flop_cost(sign))}")])
+}

@@ -2,7 +2,8 @@
 import extra/term_ui as ui
 import ./app { App }
 import ./charity { Charity }
-import ./look { line, muted, run, strong }
+import ./funder { flop_cost }
+import ./look { muted, strong }
 import ./opinion { Check }
 import ./wording
 
@@ -21,6 +22,12 @@ pub fn confirm(edit app: App) {
         look.year_row("This year", headline.seen)
       })
     }
+
+    ui.text(
+      "Asking costs no marks, but the funder will hear of it. A flop will cost "
+        + "{wording.cost(flop_cost(:backed_up))} if the claim is backed up, and "
+        + "{flop_cost(:not_backed_up)} instead of {flop_cost(none)} if it's not backed up."
+    )
   })
 
   ui.spacer()
@@ -50,5 +57,5 @@ fn check_rows(charity: Charity, check: Check) {
   ui.label(wording.claim_name(charity, check.headline), style: strong)
   look.year_row("This year     ", check.headline.seen)
   look.year_row("Sister charity", check.results)
-  line([run("  "), look.sign_with_words(check.sign)])
+  ui.column(padding: (2, 0), () => look.flop_row(check.sign))
 }

@@ -1,5 +1,6 @@
 import ./app { App }
-import ./player { Player, browsing, down, escape, left, right }
+import ./player { Player, browsing, browsing_in, down, escape, left, right }
+import ./samples { sample_world, town }
 
 // "Happier: Crumley" and "Up early: Brill", in the first round of `--seed 5`.
 const bookmark_crumley = "\r{down}{right.repeat(3)}b"
@@ -48,6 +49,28 @@ test "Enter spends an opinion on every bookmark, and Esc goes back to the same s
   expect screen.contains("[Brill]") and screen.contains("▸ Up early")
   expect screen.contains("4 slices tried") and screen.contains("1 opinion left")
   expect screen.contains(") ✓ Happier: Crumley") and screen.contains(") ✗ Up early: Brill")
+}
+
+test "a flop costs 40 after a warning, and next year is as it would have been" {
+  var player = seed_5_after("{bookmark_crumley}{then_brill}o\r{escape}")
+  stakes = player.press("s")
+  expect stakes.contains("95 marks if it holds\n✓ Backed up, so a flop costs nothing")
+  expect stakes.contains("55 marks if it holds\n✗ Not backed up, so a flop costs 40 marks")
+
+  screen = player.press("\r\r\r")
+  expect screen.contains("Next year helped 45% (87/195) no help 29% (55/190)")
+  expect screen.contains("Next year helped 35% (79/226) no help 37% (77/210)")
+  expect screen.contains("\n55 of 100 marks (95 for the best claim, less 40 for 1 flop)")
+}
+
+test "a flop that was backed up costs nothing, and one with too few to say costs 20" {
+  var world = sample_world(has_effect: true)
+  world.sister_year = town(1, (9, 10), (1, 10))
+  var player = browsing_in(world)
+  stakes = player.press("{down}{right}{right}b{right}bo\r{escape}{left}{left}bs")
+  expect stakes.contains("? Too few to say, so a flop costs 20 marks")
+  expect stakes.contains("\nUnchecked, so a flop costs 20 marks")
+  expect player.press("\r\r\r\r").contains("70 of 100 marks (90 for the best claim, less 20 for 2")
 }
 
 test "a later bookmark is unchecked, and one that's dropped gets its sign back" {

@@ -168,13 +168,13 @@ pub fn Round.send_claims(edit self) {
   claim if succeeds {
     @report is some(report)
       and report.verdicts == (old @bookmarks).map(headline => judge(headline, @world.next_year))
-      and report.marks == funder.marks_for_claims(report.verdicts)
+      and report.marks == funder.marks_for_claims(report.verdicts, old @opinion)
   }
 
   if @report is not none { fail Refusal.already_answered }
   if @bookmarks.is_empty() { fail Refusal.no_claims }
   verdicts = @bookmarks.map(headline => judge(headline, @world.next_year))
-  @report = @report_with(verdicts, funder.marks_for_claims(verdicts))
+  @report = @report_with(verdicts, funder.marks_for_claims(verdicts, @opinion))
 }
 
 pub fn Round.declare_nothing_works(edit self) {

@@ -58,6 +58,7 @@ test "an empty proposal isn't taken to mean that nothing works" {
 test "nothing works earns full marks just when nothing was planted" {
   (has_effect, marks) = each((false, 100), (true, 0))
   var round = round_with_bookmarks([0, 1], has_effect)
+  if each(false, true) { round.ask_for_opinion() }
   round.declare_nothing_works()
   expect round.report?.marks == marks
 }

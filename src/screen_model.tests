@@ -226,8 +226,8 @@ fn Model.expect_opinion(self, screen: Str) {
   expect lines_with_counts(screen).size == picks.size + @asked.size
   for pick in picks {
     var rows = "\n{pick.name()}\nThis year {year_text(@this_year(pick))}\n"
-    if @sign(pick) is some((symbol, words)) {
-      rows.add("Sister charity {year_text(count(@world.sister_year, pick))}\n{symbol} {words}")
+    if @sign(pick) is not none {
+      rows.add("Sister charity {year_text(count(@world.sister_year, pick))}\n{@flop_row(pick)}")
     }
 
     expect screen.contains(rows)
@@ -256,9 +256,32 @@ fn Model.holds(self, pick: Pick) -> Bool { @passes(@world.next_year, pick) }
 
 fn Model.worth(self, pick: Pick) -> Int { min(5 * @claimed(pick), 100) }
 
-fn Model.marks(self) -> Int {
-  best = @bookmarks.filter(pick => @holds(pick)).map(pick => @worth(pick)).max() else 0
-  max(best - 20 * @bookmarks.count(pick => not @holds(pick)), 0)
+fn Model.flop_cost(self, pick: Pick) -> Int {
+  match @sign(pick)?.0 else "" {
+    "✓" => 0
+    "✗" => 40
+    else => 20
+  }
+}
+
+fn Model.flop_row(self, pick: Pick) -> Text {
+  cost = if @flop_cost(pick) == 0 { "nothing" } else { "{@flop_cost(pick)} marks" }
+  "{@symbol(pick)}{@sign(pick)?.1 else "Unchecked"}, so a flop costs {cost}"
+}
+
+fn Model.flops(self) -> List<Pick> { @bookmarks.filter(pick => not @holds(pick)) }
+
+fn Model.best(self) -> Int {
+  @bookmarks.filter(pick => @holds(pick)).map(pick => @worth(pick)).max() else 0
+}
+
+fn Model.cost(self) -> Int { @flops().sum(pick => @flop_cost(pick)) }
+
+fn Model.marks_row(self) -> Text {
+  total = "{max(@best() - @cost(), 0)} of 100 marks"
+  if @best() == 0 or @flops().is_empty() { return total }
+  flops = @flops().size.with_noun("flop", "flops")
+  "{total} ({@best()} for the best claim, less {@cost()} for {flops})"
 }
 
 fn Model.expect_stakes(self, screen: Str) {
@@ -268,7 +291,7 @@ fn Model.expect_stakes(self, screen: Str) {
 
   expect lines_with_counts(screen) == stakes
   for index, pick in @bookmarks {
-    expect unwrapped(screen).contains("{@boast(pick)} {stakes[index]}")
+    expect unwrapped(screen).contains("{@boast(pick)} {stakes[index]} {@flop_row(pick)}")
   }
 }
 
@@ -286,7 +309,7 @@ fn Model.expect_verdicts(self, screen: Str, opened: Size) {
   }
 
   expect lines_with_counts(screen).size == @bookmarks.size + opened
-  expect screen.contains("\n{@marks()} of 100 marks") == (opened == @bookmarks.size)
+  expect screen.contains("\n{@marks_row()}\n") == (opened == @bookmarks.size)
 }
 
 fn Model.planted(self) -> Pick? {

@@ -42,6 +42,10 @@ pub fn claim_name(charity: Charity, headline: Headline) -> Text {
 
 pub fn marks(count: Int) -> Text { count.with_noun("mark", "marks") }
 
+pub fn cost(count: Int) -> Text {
+  if count == 0 { "nothing" } else { marks(count) }
+}
+
 pub fn points(count: Int) -> Text { count.with_noun("point", "points") }
 
 pub fn signed(lead: Int) -> Text {
