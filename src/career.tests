@@ -38,6 +38,7 @@ fn Play.report(self) -> Report {
     truth: world.truth,
     glances: [],
     opinion: none,
+    unsent: [],
   }
 }
 

@@ -73,6 +73,16 @@ test "a flop that was backed up costs nothing, and one with too few to say costs
   expect player.press("\r\r\r\r").contains("70 of 100 marks (90 for the best claim, less 20 for 2")
 }
 
+test "the recap lists a claim that was asked about and dropped, which costs nothing" {
+  var player = seed_5_after("{bookmark_crumley}{then_brill}o\r{escape}")
+  expect player.press("bs\r\r").contains("\n95 of 100 marks\n")
+  screen = player.press("\r")
+  expect screen.contains(
+    "Real ✓ Happier: Crumley\nAsked about, but not sent:\nwould have flopped ✗ Up early: Brill\n"
+  )
+  expect screen.contains("You tried 4 slices. On 3 measures each, that's 12 comparisons.")
+}
+
 test "a later bookmark is unchecked, and one that's dropped gets its sign back" {
   var player = seed_5_after("{bookmark_crumley}o\r{escape}")
   expect player.press(then_brill).contains("(62/183) Up early: Brill")
@@ -115,6 +125,14 @@ test "the sister charity has 1,600 people" {
   everyone = opinion.lines().first_where(line => line.starts_with("Sister")) else panic("no row")
   totals = everyone.split('/').list()[1..].filter_map(part => part.cut(')').0.to_int())
   expect totals.size == 2 and totals.sum() == 1600
+}
+
+test "saying that nothing works sends none of the claims that were asked about" {
+  var player = Player.new(App.new(14))
+  expect player.press("{bookmark_two_flukes}o\r{escape}n\r").contains("\n100 of 100 marks\n")
+  screen = player.press("\r")
+  expect screen.contains("would have flopped ✗ Saved up: Everyone\n")
+  expect screen.contains("would have held ✗ Got a job: 65+, No pet\n")
 }
 
 test "two opinions last a game, and a new game has two again" {

@@ -1,6 +1,8 @@
-// Looks back, knowing the truth, at every comparison that the player saw and every claim they sent.
+// Looks back, knowing the truth, at every comparison that the player saw and every claim they sent
+// or asked about.
 import ./comparison { compare }
 import ./funder { Headline, Verdict, judge }
+import ./opinion { Opinion }
 import ./people { Measure, Person, measure_count }
 import ./slices { Slice }
 import ./world { Truth, World }
@@ -88,4 +90,12 @@ pub fn nature(world: World, verdict: Verdict) -> Nature {
   }
 
   if has_held { :real } else { :real_but_flopped }
+}
+
+// What the funder would have found of each claim that the player asked about and didn't send.
+pub fn unsent(world: World, opinion: Opinion?, sent: [Verdict]) -> List<Verdict> {
+  given = opinion else return []
+  given.checks
+    .filter(check => not sent.any(verdict => verdict.headline.is_same_claim(check.headline)))
+    .map(check => judge(check.headline, world.next_year))
 }

@@ -4,7 +4,7 @@ import extra/tui { Frame, Style }
 import ./app { App }
 import ./comparison { compare }
 import ./funder { Headline }
-import ./look { glitter, good, line, muted, run, strong }
+import ./look { glitter, good, line, muted, plain, run, strong }
 import ./people { measure_count }
 import ./recap { Glance, Nature }
 import ./wording
@@ -17,10 +17,16 @@ pub fn show(edit app: App) {
     truth_rows(app, report.truth)
     ui.label("")
     for index, verdict in report.verdicts {
-      claim_row(app, verdict.headline, report.natures[index])
+      claim_row(app, verdict.headline, label(report.natures[index]))
     }
 
-    if not report.verdicts.is_empty() { ui.label("") }
+    if not report.unsent.is_empty() { ui.label("Asked about, but not sent:", style: muted) }
+    for verdict in report.unsent {
+      words = if verdict.finding is :held { "would have held" } else { "would have flopped" }
+      claim_row(app, verdict.headline, (words, plain))
+    }
+
+    if not report.verdicts.is_empty() or not report.unsent.is_empty() { ui.label("") }
   })
 
   look.heading("Along the way")
@@ -61,9 +67,13 @@ table label(nature: Nature) -> (Str, Style) {
   :real_but_flopped => ("Real, but flopped", good)
 }
 
-fn claim_row(app: App, headline: Headline, nature: Nature) {
-  (words, style) = label(nature)
-  line([run(words.pad_end(19), style), run(wording.claim_name(app.game.charity(), headline))])
+fn claim_row(app: App, headline: Headline, outcome: (Str, Style)) {
+  (words, style) = outcome
+  line([
+    run(words.pad_end(19), style),
+    look.sign_symbol(app.report().opinion?.sign(headline)),
+    run(wording.claim_name(app.game.charity(), headline)),
+  ])
 }
 
 table mark(glance: Glance) -> (Str, Style) {

@@ -21,6 +21,7 @@ pub data Report {
   truth: Truth,
   glances: List<Glance>,
   opinion: Opinion?,
+  unsent: List<Verdict>,  // How the claims that were asked about, and not sent, would have done.
 }
 
 pub fn Report.said_nothing_works(self) -> Bool { @verdicts.is_empty() }
@@ -74,6 +75,7 @@ pub type Round {
   claim if @report is some(report) {
     report.glances == recap.glances(@world, @tried.keys())
       and report.natures == report.verdicts.map(verdict => recap.nature(@world, verdict))
+      and report.unsent == recap.unsent(@world, @opinion, report.verdicts)
   }
 
 pub table Refusal  | message: Str {
@@ -200,5 +202,6 @@ fn Round.report_with(self, verdicts: [Verdict], marks: Marks) -> Report {
     truth: @world.truth,
     glances: recap.glances(@world, @tried.keys()),
     opinion: @opinion,
+    unsent: recap.unsent(@world, @opinion, verdicts),
   }
 }

@@ -354,12 +354,19 @@ fn Model.expect_truth(self, screen: Str) {
     == ["You {tried} that slice: {rates_text(results)} {lead_text(results)}"]
 }
 
-fn Model.expect_recap(self, screen: Str) {
+fn Model.expect_recap(self, screen: Str, sent: [Pick]) {
   @expect_truth(screen)
-  for pick in @bookmarks {
-    claim_name = "{pick.label()}: {pick.slice().name()}"
-    expect screen.contains("\n{@nature(pick)} {claim_name}\n")
+  for pick in sent {
+    expect screen.contains("\n{@nature(pick)} {@symbol(pick)}{pick.name()}\n")
   }
+
+  unsent = @asked.filter(pick => not sent.has(pick)).map(pick => {
+    "would have {if @holds(pick) { "held" } else { "flopped" }} {@symbol(pick)}{pick.name()}"
+  })
+
+  expect screen.lines().filter(line => line.starts_with("would have")).join("\n")
+    == unsent.join("\n")
+  expect screen.contains("but not sent") == not unsent.is_empty()
 
   seen = @tried.keys().flat_map(choices => [0, 1, 2].map(measure => Pick { choices, measure }))
   starred = seen.filter(pick => @this_year(pick).stars() > 0)
@@ -373,8 +380,8 @@ fn Model.expect_recap(self, screen: Str) {
   expect screen.contains("● {real} looked impressive and had some") == (real > 0)
 }
 
-fn answer(edit player: Player, model: Model) {
-  if model.bookmarks.is_empty() {
+fn answer(edit player: Player, model: Model, sent: [Pick]) {
+  if sent.is_empty() {
     marks = if model.world.truth.effect is none { 100 } else { 0 }
     expect player.press("n\r").contains("\n{marks} of 100 marks")
   } else {
@@ -382,7 +389,7 @@ fn answer(edit player: Player, model: Model) {
     for opened in 0..=model.bookmarks.size { model.expect_verdicts(player.press("\r"), opened) }
   }
 
-  model.expect_recap(player.press("\r"))
+  model.expect_recap(player.press("\r"), sent)
 }
 
 fn play_round(seed: Int, moves: [Move]) {
@@ -390,7 +397,10 @@ fn play_round(seed: Int, moves: [Move]) {
   var model = Model { world: World.draw(edit rng, has_effect: seed % 2 == 0) }
   var player = browsing_in(model.world)
   browse(edit player, edit model, moves)
-  answer(edit player, model)
+
+  var denier = copy player
+  answer(edit denier, model, sent: [])
+  answer(edit player, model, sent: model.bookmarks)
 }
 
 test "the screens show the counts of their slice and measure" (seed: u8, moves: Moves) {
