@@ -15,6 +15,7 @@ pub fn show(edit app: App) {
       for past in game.past { ui.label(round_row(past)) }
     })
 
+    ui.label(when_asked(game.past))
     slice_count = game.past.sum(past => Int(past.slice_count))
     ui.label(
       "{game.marks()} of {round_count * full_marks} marks, after trying {slice_count.with_commas()} slices.",
@@ -34,6 +35,17 @@ pub fn show(edit app: App) {
   look.key_hints([("p", "play again"), ("q", "quit")])
   if ui.is_pressed(:char('p')) { app.play_again() }
   if ui.is_pressed(:char('q')) { ui.quit() }
+}
+
+fn when_asked(rounds: [PastRound]) -> Text {
+  var numbers = List<Text>()
+  for index, past in rounds {
+    if past.report.opinion is not none { numbers.push("{index + 1}") }
+  }
+
+  if numbers.is_empty() { return "You never asked for a second opinion." }
+  noun = if numbers.size == 1 { "round" } else { "rounds" }
+  "You asked for a second opinion in {noun} {numbers.join(" and ")}."
 }
 
 fn round_row(past: PastRound) -> Text {

@@ -1,5 +1,5 @@
 import ./game { planted_effect }
-import ./player { Player, down, right }
+import ./player { Player, down, escape, right }
 import ./slices
 import ./world
 
@@ -55,6 +55,8 @@ test "a player who always knows the truth becomes the funder's darling" {
     Voices Raised only luck nothing works 2 100
     Second Sprout real effect 1 claim, 1 held 4 100
 
+    You never asked for a second opinion.
+
     480 of 500 marks, after trying 17 slices.
 
     ★ Funder's Darling
@@ -67,6 +69,14 @@ const claim_everyone = "\rbs\r\r\r\r"
 
 fn career_after(seed: Int, rounds: [Text]) -> Text {
   Player.new(App.new(seed)).press(rounds.join(""))
+}
+
+test "the career says in which rounds I asked, even if I then said that nothing works" {
+  ask_and_deny = "\r{down}{right}b{right}b{right}b{right}bo\r{escape}n\r\r\r"
+  (asked, words) = each(("1", "round 1"), ("5", "round 5"), ("25", "rounds 2 and 5"))
+  rounds: List<Text> =
+    "12345".char_list().map(digit => if asked.contains("{digit}") { ask_and_deny } else { deny })
+  expect career_after(5, rounds).contains("\nYou asked for a second opinion in {words}.\n")
 }
 
 test "saying that nothing works five times makes a Professional Skeptic, whatever the marks" {

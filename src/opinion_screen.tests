@@ -149,6 +149,6 @@ test "two opinions last a game, and a new game has two again" {
   screen = player.press("{left}b\tb\tbo")
   expect screen.contains(none_left) and screen.count("(empty)") < 3
 
-  expect player.press("n\r\r\r" + "\rn\r\r\r".repeat(2)).contains("Your career")
+  expect player.press("n\r\r\r" + "\rn\r\r\r".repeat(2)).contains("opinion in rounds 1 and 2.")
   expect player.press("p").contains("2 opinions left")
 }
