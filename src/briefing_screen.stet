@@ -15,7 +15,8 @@ pub fn show(edit app: App) {
     )
     ui.text(
       "The proposal is due tomorrow. Slice the results until something looks impressive, and "
-        + "bookmark up to three claims. The funder will test them on a fresh year."
+        + "bookmark up to three claims. The funder will test them on a fresh year. "
+        + "In two rounds of a game, you can first ask a sister charity for a second opinion."
     )
     ui.text(
       "The help may really work for some people, or it may do nothing at all. That's already "

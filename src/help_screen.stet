@@ -3,6 +3,7 @@ import extra/term_ui as ui
 import ./app { App }
 import ./funder { flop_cost, full_marks, marks_per_point }
 import ./look { glitter, line, run }
+import ./opinion { Sign }
 
 pub fn show(edit app: App) {
   section("Reading the results", () => {
@@ -33,10 +34,16 @@ pub fn show(edit app: App) {
     () => ui.text(
       "A claim holds if next year it earns a star, with at least half of the lead that you claimed. "
         + "Your best claim that holds earns {marks_per_point} marks for each point that you claimed, up to {full_marks}. "
-        + "Each flop costs {flop_cost(none)}.\n\n"
+        + "Each flop costs {flop_cost(none)}, unless you had a second opinion.\n"
         + "Saying that nothing works earns {full_marks} if nothing does, and otherwise 0."
     ),
   )
+
+  look.heading("Second opinions: two a game, and at most one a round")
+  ui.column(padding: (1, 0), () => {
+    ui.text("Press o to put your bookmarks to that test on a sister charity's people:")
+    for sign in Sign.all { look.flop_row(sign) }
+  })
 
   ui.spacer()
   look.key_hints([("Esc", "back"), ("q", "quit")])

@@ -29,9 +29,9 @@ pub fn show(edit app: App) {
     if not report.verdicts.is_empty() or not report.unsent.is_empty() { ui.label("") }
   })
 
+  // This takes every row that's left. A spacer would take half, and cut off the tallies.
   look.heading("Along the way")
   ui.column(padding: (1, 0), () => slicing_rows(app.game.round.tried.size, report.glances))
-  ui.spacer()
   look.key_hints([("Enter", "carry on"), ("q", "quit")])
   if ui.is_pressed(:enter) { app.finish_round() }
 }

@@ -1,4 +1,7 @@
-import ./player { Player, browsing, escape, right }
+import ./people { Person }
+import ./player { Player, browsing, browsing_in, down, escape, right }
+import ./slices { Slice }
+import ./world { Effect, Truth, World }
 
 test "a game goes from a briefing, through five rounds, to the career" {
   var player = Player.new(App.new(3))
@@ -23,7 +26,61 @@ test "? shows all of the help, and Esc goes back" {
   screen = player.press("?")
   expect screen.contains("under 1 time in 20")
     and screen.contains("if nothing does, and otherwise 0.")
+  expect screen.contains("""
+    Press o to put your bookmarks to that test on a sister charity's people:
+    ✓ Backed up, so a flop costs nothing
+    ? Too few to say, so a flop costs 20 marks
+    ✗ Not backed up, so a flop costs 40 marks
+    Esc back q quit
+    """)
+  expect not screen.contains("…")
   expect player.press(escape).contains("Who counts?")
+}
+
+test "each charity's briefing mentions second opinions and fits, and so do the key hints" {
+  var player = Player.new(App.new(3))
+  for _ in 1..=5 {
+    briefing = player.press("")
+    expect briefing.replace("\n", " ").contains("ask a sister charity for a second opinion.")
+    expect not briefing.contains("…") and briefing.ends_with("q quit")
+    expect player.press("\ro")
+      .ends_with("? help\nb bookmark o second opinion s send proposal n nothing works q quit")
+
+    _ = player.press("n\r\r\r")
+  }
+}
+
+// Three seasons' people, who otherwise have the longest names. Help always works, in every year.
+fn wordiest_world() -> World {
+  year = List.filled_by(1200, i => Person {
+    levels: [0, 2, 1 + i % 3, 2, 1, 2],
+    was_helped: i % 2 == 0,
+    succeeded: [i % 2 == 0; 3],
+  })
+
+  effect = Effect { slice: Slice { levels: [0, none, none, 2, none, none] }, measure: 1, lift: 40 }
+  truth = Truth { usual_chances: [30; 3], effect }
+  World { truth, this_year: year, next_year: year, sister_year: year }
+}
+
+test "the screens fit with three long claims asked about, and three others sent" {
+  var player = browsing_in(wordiest_world())
+  narrow = [1, 3, 2, 3, 2, 3].map(steps => right.repeat(steps) + down).join("") + down + down
+  on_each_measure = "b\tb\tb\t"
+  _ = player.press(narrow + on_each_measure)
+  for (keys, last_words) in [
+    ("o", "if it's not backed up."),
+    ("\r", "whether it holds."),
+    ("{escape}s", "is paid for."),
+    ("{escape}{on_each_measure}{right}{on_each_measure}s\r\r\r\r", "100 of 100 marks"),
+    ("\r", "★●★"),
+  ] {
+    screen = player.press(keys)
+    expect screen.replace("\n", " ").contains(last_words) and screen.ends_with("q quit")
+    expect not screen.contains("…")
+  }
+
+  expect player.press("").count("would have held ✓") == 3
 }
 
 test "the game waits while the window is too small" {
