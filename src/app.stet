@@ -62,6 +62,8 @@ pub fn App.go_to_bookmark(edit self, index: Size) {
 
 // An opinion that has been given is shown again for free.
 pub fn App.open_opinion(edit self) {
+  claim identical(@game, old @game)
+
   match @game.opinion_refusal() {
     none => @screen = :confirm_opinion
     some(:already_asked) => @screen = :opinion
@@ -70,6 +72,12 @@ pub fn App.open_opinion(edit self) {
 }
 
 pub fn App.ask_for_opinion(edit self) {
+  // Asking moves nothing, tries no slice, and answers nothing.
+  spec before = old @game.round
+  claim @game.round.slice == before.slice and @measure == old @measure and @trait == old @trait
+  claim identical(@game.round.tried, before.tried) and @game.round.bookmarks == before.bookmarks
+  claim @game.round.report is none and @game.past == old @game.past
+
   @game.ask_for_opinion() catch refusal {
     panic("an opinion was confirmed that can't be given: {refusal.message}")
   }

@@ -29,6 +29,7 @@ pub type Game {
   claim every index, past in @past {
     index < round_count and (past.report.truth.effect is not none) == @has_effect[index]
   }
+  claim if @past.size == round_count { @round.report is not none }
   // The player asks for an opinion in at most two rounds.
   claim @past.count(past => past.report.opinion is not none)
       + (if @past.size < round_count and @round.opinion is not none { 1 } else { 0 })

@@ -94,6 +94,21 @@ pub fn nature(world: World, verdict: Verdict) -> Nature {
 
 // What the funder would have found of each claim that the player asked about and didn't send.
 pub fn unsent(world: World, opinion: Opinion?, sent: [Verdict]) -> List<Verdict> {
+  // Every claim that was asked about is accounted for, and none is listed as both sent and unsent.
+  claim if opinion is some(asked) {
+    every check in asked.checks {
+      result.has(judge(check.headline, world.next_year)) == every verdict in sent {
+        not verdict.headline.is_about(check.headline.slice, check.headline.measure)
+      }
+    }
+  }
+
+  // Nothing else of next year is listed.
+  claim every verdict in result {
+    opinion is some(asked)
+      and any check in asked.checks { verdict == judge(check.headline, world.next_year) }
+  }
+
   given = opinion else return []
   given.checks
     .filter(check => not sent.any(verdict => verdict.headline.is_same_claim(check.headline)))

@@ -65,6 +65,11 @@ pub type Round {
   claim every method {
     if old @opinion is not none { @opinion == old @opinion }
   }
+  // It has up to three claims, each with the sister charity's own results.
+  claim if @opinion is some(given) {
+    given.checks.size <= 3
+      and every check in given.checks { check == Check.of(check.headline, @world.sister_year) }
+  }
   // Browsing never lets the report out.
   claim every method except [send_claims, declare_nothing_works] { @report == old @report }
   claim if @report is some(report) {

@@ -22,6 +22,11 @@ pub fn show(edit app: App) {
   // No screen swaps the game or its round for another, or rewinds it, until the game is over.
   claim if not (old app.game).is_over() { app.game.continues(old app.game) }
 
+  // An opinion is only ever spent from the screen that offers it.
+  claim if old app.game.round.opinion is none and app.game.round.opinion is not none {
+    old app.screen is :confirm_opinion
+  }
+
   // Opening the question that q asks, leaving it open and answering it change nothing else.
   claim if old app.quitting is not :no or app.quitting is not :no {
     identical(app, App { ..old app, quitting: app.quitting })
