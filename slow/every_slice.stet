@@ -11,12 +11,14 @@ fn keys_after_slice(number: Int) -> Text {
 }
 
 fn main() {
-  var player = Player.start()
+  var player = Player.start(seed: 5)
   player.press("\r", until: "1 slice tried")
   for tried in 2..=15_625 {
     player.press(keys_after_slice(tried - 1), until: " {tried.with_commas()} slices tried")
   }
 
+  player.press("cbo\r", until: "Sister charity")
+  player.press("\x1b", until: "15,625 slices tried")
   player.press(
     "n\r\r",
     until: "You tried 15,625 slices. On 3 measures each, that's 46,875 comparisons.",

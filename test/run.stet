@@ -1,4 +1,4 @@
-// Plays a whole game in the built program, and gives up another.
+// Plays a whole game in the built program, gives up another, and gets a second opinion in a third.
 import ./terminal_player { Player }
 
 fn main() {
@@ -23,4 +23,11 @@ fn main() {
   if printed.strip_prefix("To play these rounds again, add --seed ")?.to_int() is none {
     panic("it left {printed} on the terminal")
   }
+
+  player = Player.start(seed: 5)
+  player.press("\r\x1b[B\x1b[C\x1b[C\x1b[Cb\x1b[D\t\tbo", until: "Get a second opinion?")
+  player.press("\r", until: "✗ Not backed up")
+  player.press("\x1b", until: "✓ Happier: Crumley")
+  player.press("s\r\r\r", until: "55 of 100 marks")
+  _ = player.quit("qy")
 }

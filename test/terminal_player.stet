@@ -1,14 +1,13 @@
 // Types into the built program, PROGRAM, on a terminal of its own, and watches what it draws.
 import exec
-import settings
 import tasks
 import extra/tui
 
 // `screen` is a terminal emulator, which plays the program's output.
 pub type Player { child: exec.Child, screen: tui.Pane }
 
-pub fn Player.start() -> Player {
-  program = settings.program("PROGRAM") else panic("PROGRAM isn't set")
+pub fn Player.start(seed: Size? = none) -> Player {
+  program = Env.get("PROGRAM") else panic("PROGRAM isn't set")
   options = exec.Start {
     input: :terminal,
     output: :terminal,
@@ -17,7 +16,13 @@ pub fn Player.start() -> Player {
     input_permit: exec.any_input(),
   }
 
-  :started(child) = exec.start(program, options) else panic("it didn't start")
+  command: exec.Command = if seed is some(number) {
+    "{program} --seed {number}"
+  } else {
+    "{program}"
+  }
+
+  :started(child) = exec.start(command, options) else panic("it didn't start")
   var player = Player { child, screen: tui.Pane.new(80, 24, 0) }
   player.press("", until: "Round 1 of 5")
   player
