@@ -1,6 +1,6 @@
 # Find a Flattering Number
 
-A terminal game for grant writers. You have an invented charity, a table of 1,600 participants and a proposal due tomorrow. Narrow by age, town, season, pet, drink and travel until help looks impressive, and bookmark up to three headline claims. The funder tests them on a fresh year, and a recap shows the truth and how many slices you tried. Some of the five rounds hide a real effect, and the others hold only luck. Every game has a round of each kind, so if the first four are all of one kind, you can work out the fifth.
+A terminal game for grant writers. You have an invented charity, a table of 1,600 participants and a proposal due tomorrow. Narrow by age, town, season, pet, drink and travel until help looks impressive, and bookmark up to three headline claims. Twice a game, you can get a second opinion on them first. The funder tests them on a fresh year, and a recap shows the truth and how many slices you tried. Some of the five rounds hide a real effect, and the others hold only luck. Every game has a round of each kind, so if the first four are all of one kind, you can work out the fifth.
 
 ## Running it
 Build it with `stet build`, and run it in a terminal of at least 80 by 24:
@@ -17,6 +17,7 @@ Build it with `stet build`, and run it in a terminal of at least 80 by 24:
 | t | See the people in the slice |
 | b or Space | Bookmark the claim, or drop it |
 | 1 2 3 | Go to a bookmark |
+| o | Get a second opinion, or see this round's again |
 | s | Send the proposal |
 | n | Declare that nothing works |
 | ? | Help |
@@ -28,24 +29,39 @@ Nothing is saved, so q asks first. Any key but y goes back to where you were, an
 A *lead* is how many percentage points the helped group is ahead. It gets one, two or three stars if luck alone would do as well less than 1 time in 20, 100 or 1,000.
 
 - A claim holds if next year it gets a star, with at least half of the lead that you claimed.
-- Your best claim that holds earns 5 marks for each point that you claimed, up to 100. Each flop costs 20, down to 0.
+- Your best claim that holds earns 5 marks for each point that you claimed, up to 100. Each flop costs 20, unless a second opinion changes that, and a round never goes below 0.
 - A claim that's lucky twice keeps its marks, since the funder can't know.
 - Declaring that nothing works earns 100 if no effect was planted, and otherwise 0.
 
+## Second opinions
+In each round, a sister charity has run the same program with 1,600 other people, and the same truth applies to them. Press o and Enter to put your bookmarks to the funder's test on those people. You get two opinions a game, and at most one a round. Asking costs no marks, but the funder hears of it:
+
+| Sign | At the sister charity | A flop costs |
+|-|-|-|
+| ✓ Backed up | The claim passed the funder's test | nothing |
+| ? Too few to say | One of the two groups was empty | 20 |
+| ✗ Not backed up | It didn't pass | 40 |
+| No sign | It's unchecked, since it wasn't bookmarked when you asked | 20 |
+
+Next year alone decides whether a claim holds, and the best one that holds is paid whatever its sign. After asking, you can go on slicing, dropping and bookmarking, and o shows the same opinion again for free. The recap says how the claims that you asked about and didn't send would have done. They earn and cost nothing.
+
 ## Titles
-A *miss* is a round with a real effect in which you said that nothing works. The first of these that fits gives your title:
+A *miss* is a round with a real effect in which you said that nothing works. A flop counts here even if it cost nothing. The first of these that fits gives your title:
 
 1. **Professional Skeptic,** if you said that nothing works in all five rounds, whatever your marks.
 2. **Shrinking Violet,** if you have under 200 marks, and either no flop at all, or more misses than rounds with a flop. A round with several flops counts once.
 3. **Funder's Darling** from 450 marks, **Trusted Pair of Hands** from 350, **Hopeful Applicant** from 200, **Cherry Picker** from 100, and otherwise **Data Torturer.**
 
 ## What's proved
-- Until the game is over, no key on any screen changes the round's truth, this year's data or next year's, or takes back an answer. Each new round comes from the seed alone, however you played the last.
+- Until the game is over, no key on any screen changes the round's truth, this year's data, next year's or the sister charity's, or takes back an opinion or an answer. Each new round comes from the seed alone, however you played the last.
 - Opening the question that q asks, and answering it, change nothing else in the game's state, such as the bookmarks, the slices tried, the answer or which screen you're on. In a window that's large enough, only the career screen quits without having asked, apart from Ctrl-C.
 - A comparison counts just the people in its slice, and a percentage is its counts rounded half up. A lead is within a point of the exact gap. The helped group never has a lead or a star unless a larger share of it succeeded.
 - The stars follow the chi-squared test, with Yates's correction, and their arithmetic can't overflow.
 - A round has up to three bookmarks, all different, each with this year's counts. Dropping one removes just that one. The funder tests just the bookmarks, on next year's data.
-- Whether a claim holds, and a proposal's marks, are exactly as given under Marks. Declaring that nothing works earns full marks just when no effect was planted.
+- Whether a claim holds, and a proposal's marks, are exactly as given under Marks and Second opinions. Declaring that nothing works earns full marks just when no effect was planted.
+- You get at most one opinion a round and two a game, and only from the screen that offers one. Within those limits, a round that has a bookmark and no answer is never refused one.
+- An opinion is of just the claims that were bookmarked when you asked, with the sister charity's counts, and its signs are as given above. Just those claims have a sign. Asking changes nothing else in the round, so it tries no slice.
+- The claims that the recap has as not sent are just those that you asked about and didn't send, tested on next year's data.
 - The slices that count as tried are just those that the round has been to, once each.
 - With no effect planted, everyone has the same chance, helped or not. An effect is 20 points on one trait or 40 on two, and adds that to the chance of just the helped people in its slice, on its measure.
 - A lead with a star is classed as luck just when the effect reached nobody who's counted in it. A claim is classed as luck just when that's so of this year's lead and, if it held, of next year's too.
@@ -59,10 +75,12 @@ The proofs are about the game's state, and stop short of what's drawn. Most cove
 - A year has at most a million people, which the proofs about counts and stars rely on.
 
 ## What's only tested
-- What each key does, and what each screen shows. Rounds are played with random keys beside a plain model that counts the people for itself, so every percentage has to have the counts of its own slice and measure. The model also checks the table, the verdicts and the recap's labels and tallies.
+- What each key does, and what each screen shows. Rounds are played with random keys beside a plain model that counts the people for itself, so every percentage has to have the counts of its own slice and measure. The model also checks the table, the opinion, the signs and costs, the verdicts and the recap's labels and tallies.
 - That q opens its question, that only y quits there, that the screen comes back exactly as it was drawn, and the seed that's printed.
-- That no screen gives away the truth or next year early, by its words or its colors.
-- That next year's people are new, and that no two rounds have the same people.
+- That no screen gives away the truth or next year early, by its words or its colors, or shows more of the sister charity than you asked about.
+- That next year's people and the sister charity's are new, and that no two rounds have the same people.
+- That a seed deals the rounds that it did before there were opinions, for five seeds.
+- That every screen fits in 80 by 24.
 - The funder's reason for a flop, the game's total, the rest of the rule for titles, and the career screen.
-- Everything about how often: that a third of effects are on two traits, that the people who are drawn follow their chances, and that luck earns stars as seldom as it should.
+- Everything about how often: that a third of effects are on two traits, that the people who are drawn follow their chances, that luck earns stars as seldom as it should, and that a claim is backed up about as often as it holds.
 - That the game is fair: a careful scripted player averages at least 70 marks a round, one who always says that nothing works 50, and a cherry picker at most 40.
