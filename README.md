@@ -1,6 +1,6 @@
 # Find a Flattering Number
 
-A terminal game for grant writers. You have an invented charity, a table of 1,600 participants and a proposal due tomorrow. Narrow by age, town, season, pet, drink and travel until help looks impressive, and bookmark up to three headline claims. Twice a game, you can get a second opinion on them first. The funder tests them on a fresh year, and a recap shows the truth and how many slices you tried. Some of the five rounds hide a real effect, and the others hold only luck. Every game has a round of each kind, so if the first four are all of one kind, you can work out the fifth.
+A terminal game for grant writers. You have an invented charity, a table of 1,600 participants and a proposal due tomorrow. Narrow by age, town, season, pet, drink and travel until help looks impressive, and bookmark up to three headline claims. Twice a game, you can get a second opinion on them before you send them. The funder tests them on a fresh year, and a recap shows the truth and how many slices you tried. Some of the five rounds hide a real effect, and the others hold only luck. Every game has a round of each kind, so if the first four are all of one kind, you can work out the fifth.
 
 ## Running it
 Build it with `stet build`, and run it in a terminal of at least 80 by 24:
