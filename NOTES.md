@@ -1,5 +1,8 @@
 # Notes
 
+## Open questions
+- The ticket for u puts the round back "as if I had never made that move". That clashes with rule 6 if the move showed me a new slice, and with rule 10 if I've asked for an opinion since. Those rules win, as I can't unsee results: the slice stays tried, and the opinion stays spent. So Enter, → and u show "2 slices tried". Should a slice that I take back stop counting instead? I could then look at any number of slices, and have the recap say that I tried one.
+
 ## Rules that must always hold
 1. The truth is fixed before I start browsing, and nothing that I do changes it or next year's data.
 2. No screen gives away the truth or next year's data until my proposal is sent, and then I can't take it back.
@@ -13,6 +16,8 @@
 10. I learn the sister charity's results only for the claims that were bookmarked when I asked for a second opinion, and I can ask only once a round and twice a game.
 11. Asking changes neither the truth nor anyone's results, and shows nothing of next year.
 12. If I never ask, each seed deals the same rounds, and earns the same marks and title, as before there were opinions.
+13. A move followed by u leaves me on the same slice and measure, with the same bookmarks in the same order.
+14. If I never press u, every game plays as it did before there was an undo key.
 
 ## Other rules
 - The view of everyone counts as the first slice tried. Passing through a slice with the arrows counts too, since its results are shown.
@@ -29,6 +34,7 @@
 - Asking tries no slice. Only Esc leaves an opinion, so a second Enter can't skip it.
 - A sign belongs to a slice and a measure, so a claim that's dropped and bookmarked again gets its sign back.
 - The recap also lists each claim that I asked about and didn't send, with whether it would have held. If I said that nothing works, that's all of them.
+- Asking isn't a move, so u passes over it, and can take back a bookmark that I asked about.
 - In a window under 80 by 24, the game waits, and so does the question that q asks. Only quitting works.
 - The question that q asks never shows the seed, which would let me peek and then carry on.
 - Only a small y answers it with yes. A capital Y, Ctrl-Z or a paste goes back, like any other key.
