@@ -3,9 +3,17 @@ import ./funder { judge, marks_for_claims }
 import ./game { Game }
 import ./people { Measure, Trait, measure_count }
 import ./round { Refusal, Report }
-import ./slices { Direction }
+import ./slices { Direction, everyone }
 
 pub type Answer = claims | nothing_works
+
+// What a key can do to the slice, the measure or the bookmarks.
+pub type Move =
+  | step_level(Direction)
+  | clear
+  | move_measure(rows: Int)
+  | toggle_bookmark
+  | go_to_bookmark(index: Size)
 
 pub type Screen =
   | briefing
@@ -41,19 +49,17 @@ pub fn App.move_trait(edit self, rows: Int) {
   @trait = Trait.all[(Int(@trait) + rows).floor_mod(Trait.all.size)]
 }
 
-pub fn App.move_measure(edit self, rows: Int) {
-  @measure = (@measure + rows).floor_mod(measure_count)
+pub fn App.make(edit self, move: Move) {
+  match move {
+    :step_level(direction) => @game.look_at(@game.round.slice.stepped(@trait, direction))
+    :clear => @game.look_at(everyone)
+    :move_measure(rows) => @measure = (@measure + rows).floor_mod(measure_count)
+    :toggle_bookmark => @game.toggle_bookmark(@measure) catch refusal { @refusal = refusal }
+    :go_to_bookmark(index) => @go_to_bookmark(index)
+  }
 }
 
-pub fn App.step_level(edit self, direction: Direction) {
-  @game.look_at(@game.round.slice.stepped(@trait, direction))
-}
-
-pub fn App.toggle_bookmark(edit self) {
-  @game.toggle_bookmark(@measure) catch refusal { @refusal = refusal }
-}
-
-pub fn App.go_to_bookmark(edit self, index: Size) {
+fn App.go_to_bookmark(edit self, index: Size) {
   headline = @game.round.bookmarks.get(index) else return
   (slice, measure) = (headline.slice, headline.measure)
   @game.look_at(slice)

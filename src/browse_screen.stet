@@ -7,7 +7,7 @@ import ./funder { Headline }
 import ./look { accent, glitter, line, muted, plain, run, strong }
 import ./people { Level, Measure, Trait, level_count, measure_count }
 import ./round { Round, max_bookmarks }
-import ./slices { Slice, everyone }
+import ./slices { Slice }
 import ./wording
 
 const choice_width = 13
@@ -60,19 +60,19 @@ fn handle_keys(edit app: App) {
 
   if ui.is_pressed(:up) { app.move_trait(-1) }
   if ui.is_pressed(:down) { app.move_trait(1) }
-  if ui.is_pressed(:left) { app.step_level(:back) }
-  if ui.is_pressed(:right) { app.step_level(:forward) }
-  if ui.is_pressed(:tab) { app.move_measure(1) }
-  if ui.is_pressed(:tab, mods: :shift) { app.move_measure(-1) }
-  if ui.is_pressed(:char('c')) { app.game.look_at(everyone) }
+  if ui.is_pressed(:left) { app.make(:step_level(:back)) }
+  if ui.is_pressed(:right) { app.make(:step_level(:forward)) }
+  if ui.is_pressed(:tab) { app.make(:move_measure(1)) }
+  if ui.is_pressed(:tab, mods: :shift) { app.make(:move_measure(-1)) }
+  if ui.is_pressed(:char('c')) { app.make(:clear) }
   if ui.is_pressed(:char('t')) { app.screen = :people(0) }
   if ui.is_pressed(:char('?')) { app.screen = :help }
-  if ui.is_pressed(:char('b')) or ui.is_pressed(:char(' ')) { app.toggle_bookmark() }
+  if ui.is_pressed(:char('b')) or ui.is_pressed(:char(' ')) { app.make(:toggle_bookmark) }
   if ui.is_pressed(:char('o')) { app.open_opinion() }
   if ui.is_pressed(:char('s')) { app.ask_to_send_claims() }
   if ui.is_pressed(:char('n')) { app.screen = :confirm(:nothing_works) }
   for index, digit in "123".char_list() {
-    if ui.is_pressed(:char(digit)) { app.go_to_bookmark(index) }
+    if ui.is_pressed(:char(digit)) { app.make(:go_to_bookmark(index)) }
   }
 }
 
