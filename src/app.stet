@@ -2,7 +2,7 @@
 import ./funder { judge, marks_for_claims }
 import ./game { Game }
 import ./people { Measure, Trait, measure_count }
-import ./round { Refusal, Report }
+import ./round { Position, Refusal, Report }
 import ./slices { Direction, everyone }
 
 pub type Answer = claims | nothing_works
@@ -49,7 +49,18 @@ pub fn App.move_trait(edit self, rows: Int) {
   @trait = Trait.all[(Int(@trait) + rows).floor_mod(Trait.all.size)]
 }
 
+fn App.position(self) -> Position {
+  Position {
+    trait: @trait,
+    slice: @game.round.slice,
+    measure: @measure,
+    bookmarks: @game.round.bookmarks,
+  }
+}
+
+// A move that's refused or changes nothing leaves nothing to undo.
 pub fn App.make(edit self, move: Move) {
+  before = @position()
   match move {
     :step_level(direction) => @game.look_at(@game.round.slice.stepped(@trait, direction))
     :clear => @game.look_at(everyone)
@@ -57,6 +68,8 @@ pub fn App.make(edit self, move: Move) {
     :toggle_bookmark => @game.toggle_bookmark(@measure) catch refusal { @refusal = refusal }
     :go_to_bookmark(index) => @go_to_bookmark(index)
   }
+
+  if @position() != before { @game.remember(before) }
 }
 
 fn App.go_to_bookmark(edit self, index: Size) {
@@ -64,6 +77,15 @@ fn App.go_to_bookmark(edit self, index: Size) {
   (slice, measure) = (headline.slice, headline.measure)
   @game.look_at(slice)
   @measure = measure
+}
+
+pub fn App.undo(edit self) {
+  position = @game.undo() catch refusal {
+    @refusal = refusal
+    return
+  }
+
+  (@trait, @measure) = (position.trait, position.measure)
 }
 
 // An opinion that has been given is shown again for free.

@@ -41,8 +41,9 @@ pub fn show(edit app: App) {
   ])
   look.key_hints([
     ("b", if is_bookmarked { "drop claim" } else { "bookmark" }),
+    ("u", "undo"),
     ("o", "second opinion"),
-    ("s", "send proposal"),
+    ("s", "send"),
     ("n", "nothing works"),
     ("q", "quit"),
   ])
@@ -68,6 +69,7 @@ fn handle_keys(edit app: App) {
   if ui.is_pressed(:char('t')) { app.screen = :people(0) }
   if ui.is_pressed(:char('?')) { app.screen = :help }
   if ui.is_pressed(:char('b')) or ui.is_pressed(:char(' ')) { app.make(:toggle_bookmark) }
+  if ui.is_pressed(:char('u')) { app.undo() }
   if ui.is_pressed(:char('o')) { app.open_opinion() }
   if ui.is_pressed(:char('s')) { app.ask_to_send_claims() }
   if ui.is_pressed(:char('n')) { app.screen = :confirm(:nothing_works) }

@@ -6,7 +6,7 @@
 import ./comparison { compare }
 import ./funder { Headline, Marks, Verdict, full_marks, judge }
 import ./opinion { Check, Opinion }
-import ./people { Measure, Person, measure_count }
+import ./people { Measure, Person, Trait, measure_count }
 import ./recap { Glance, Nature }
 import ./slices { Slice, everyone }
 import ./world { Truth, World }
@@ -26,11 +26,17 @@ pub data Report {
 
 pub fn Report.said_nothing_works(self) -> Bool { @verdicts.is_empty() }
 
+// What an undo puts back. It leaves out the slices tried and the opinion, since the player can't
+// unsee results.
+pub data Position { trait: Trait, slice: Slice, measure: Measure, bookmarks: List<Headline> }
+
 pub type Round {
   world: World,
   pub readonly slice: Slice,
   pub readonly tried: Set<Slice>,
   pub readonly bookmarks: List<Headline> = [],
+  // The position before each move. They're frozen because every key copies the round.
+  pub readonly history: List<Frozen<Position>> = [],
   pub readonly opinion: Opinion? = none,
   pub readonly report: Report? = none,
 }
@@ -47,14 +53,14 @@ pub type Round {
       @tried.has(slice) == ((old @tried).has(slice) or slice == @slice)
     }
   }
-  // There are up to three bookmarks, all different, and they change only when one is toggled.
+  // There are up to three bookmarks, all different, and only a toggle or an undo changes them.
   claim @bookmarks.size <= 3
   claim every later in 0..@bookmarks.size {
     every headline in @bookmarks[..later] {
       not headline.is_about(@bookmarks[later].slice, @bookmarks[later].measure)
     }
   }
-  claim every method except [toggle_bookmark] { @bookmarks == old @bookmarks }
+  claim every method except [toggle_bookmark, undo] { @bookmarks == old @bookmarks }
   // A bookmark has this year's counts, for a slice that counts as tried.
   claim every headline in @bookmarks {
     @tried.has(headline.slice)
@@ -90,6 +96,7 @@ pub table Refusal  | message: Str {
   none_left        | "You have no second opinions left in this game."
   nothing_to_check | "There are no bookmarks to ask about. Bookmark a claim with b first."
   already_asked    | "You've had this round's second opinion."
+  nothing_to_undo  | "Nothing to undo."
   already_answered | "The funder already has your answer."
 }
 
@@ -154,6 +161,21 @@ pub fn Round.toggle_bookmark(edit self, measure: Measure) {
   headline = Headline.of(@world.this_year, @slice, measure) else fail Refusal.no_lead
   if @bookmarks.size == max_bookmarks { fail Refusal.no_room }
   @bookmarks.push(headline)
+}
+
+// Keeps the position that a move has just left.
+pub fn Round.remember(edit self, take position: Position) {
+  require @report is none
+
+  @history.push(Frozen.of(position))
+}
+
+// Goes back to the last position that was kept, and returns it for its trait and measure.
+pub fn Round.undo(edit self) -> Position {
+  if @report is not none { fail Refusal.already_answered }
+  position = @history.pop() else fail Refusal.nothing_to_undo
+  (@slice, @bookmarks) = (position.slice, position.bookmarks)
+  position.value
 }
 
 // The game decides whether the player may ask.

@@ -44,7 +44,7 @@ test "each charity's briefing mentions second opinions and fits, and so do the k
     expect briefing.replace("\n", " ").contains("ask a sister charity for a second opinion.")
     expect not briefing.contains("…") and briefing.ends_with("q quit")
     expect player.press("\ro")
-      .ends_with("? help\nb bookmark o second opinion s send proposal n nothing works q quit")
+      .ends_with("? help\nb bookmark u undo o second opinion s send n nothing works q quit")
 
     _ = player.press("n\r\r\r")
   }
