@@ -1,5 +1,5 @@
-// Plays the largest round that there can be, by trying every slice. It takes about a minute. Set
-// PROGRAM to the built program's path.
+// Plays the largest round that there can be, by trying every slice, and then undoes every move. It
+// takes about a minute. Set PROGRAM to the built program's path.
 import ../test/terminal_player { Player }
 
 // The keys that go from the nth slice to a new one. Like an odometer, each trait turns once for
@@ -17,6 +17,14 @@ fn main() {
     player.press(keys_after_slice(tried - 1), until: " {tried.with_commas()} slices tried")
   }
 
+  // Each move turned one trait. A look at the help shows that a run of undos has been handled.
+  for _ in 0..15_624 / 24 {
+    player.press("u".repeat(24) + "?", until: "Reading the results")
+    player.press("?", until: "15,625 slices tried")
+  }
+
+  player.press("", until: "1,600 of 1,600 people")
+  player.press("u", until: "Nothing to undo.")
   player.press("cbo\r", until: "Sister charity")
   player.press("\x1b", until: "15,625 slices tried")
   player.press(

@@ -22,6 +22,7 @@ table Move     | key: Str {
   go_to_first  | "1"
   go_to_second | "2"
   go_to_third  | "3"
+  undo         | "u"
   nearly_quit  | "qb"
   nearly_ask   | "o{escape}"
   ask          | "o\r{escape}"
@@ -32,6 +33,8 @@ type Moves = List<Move> where it.size <= 40
 // A slice and a measure. Each trait's choice is 0 for any level, or else from 1 to 4.
 data Pick { choices: [Int; 6] = [0; 6], measure: Int = 0 }
 
+data Snapshot { trait: Int, pick: Pick, bookmarks: List<Pick> }
+
 data Model {
   world: World,
   trait: Int = 0,
@@ -39,9 +42,11 @@ data Model {
   bookmarks: List<Pick> = [],
   asked: List<Pick> = [],
   tried: Set<[Int; 6]> = Set.of([[0; 6]]),
+  earlier: List<Snapshot> = [],
 }
 
 fn Model.make(edit self, move: Move) {
+  before = Snapshot { trait: @trait, pick: @pick, bookmarks: @bookmarks }
   match move {
     :trait_above => @trait = (@trait + 5) % 6
     :trait_below => @trait = (@trait + 1) % 6
@@ -58,10 +63,15 @@ fn Model.make(edit self, move: Move) {
     :go_to_first => @pick = @bookmarks.get(0) else @pick
     :go_to_second => @pick = @bookmarks.get(1) else @pick
     :go_to_third => @pick = @bookmarks.get(2) else @pick
+    :undo => if @earlier.pop() is some(last) {
+      (@trait, @pick, @bookmarks) = (last.trait, last.pick, last.bookmarks)
+    }
     :nearly_quit | :nearly_ask => {}
     :ask => if @asked.is_empty() { @asked = @bookmarks }
   }
 
+  has_changed = @pick != before.pick or @bookmarks != before.bookmarks
+  if has_changed and move is not :undo { @earlier.push(before) }
   @tried.add(@pick.choices)
 }
 
@@ -237,8 +247,11 @@ fn Model.expect_opinion(self, screen: Str) {
 fn browse(edit player: Player, edit model: Model, moves: [Move]) {
   model.expect_browsing(player.press(""))
   for move in moves {
+    has_nothing_to_undo = move is :undo and model.earlier.is_empty()
     model.make(move)
-    model.expect_browsing(player.press(move.key))
+    screen = player.press(move.key)
+    model.expect_browsing(screen)
+    expect screen.contains("Nothing to undo.") == has_nothing_to_undo
   }
 
   model.expect_table(player.press("t"))
@@ -412,6 +425,18 @@ test "the screens agree with the model through a long round" {
   seed = each(0..12)
   var rng = random.new(seed)
   play_round(seed, List.filled_by(100, _ => Move.all[rng.below(Move.all.size)]))
+}
+
+// Random moves seldom have more than two undos in a row.
+test "the screens agree with the model for a player who undoes a long way, and plays on" {
+  seed = each(0..6)
+  var rng = random.new(seed), moves = List<Move>()
+  for undo_count in [10, 60, 5] {
+    moves += List.filled_by(40, _ => Move.all[rng.below(Move.all.size)])
+    moves += List.filled(undo_count, Move.undo)
+  }
+
+  play_round(seed, moves)
 }
 
 // Random moves seldom come upon a claim that holds.

@@ -1,4 +1,4 @@
-// Plays a whole game in the built program, gives up another, and gets a second opinion in a third.
+// Plays a whole game in the built program, gives up another, and asks and undoes in a third.
 import ./terminal_player { Player }
 
 fn main() {
@@ -28,6 +28,8 @@ fn main() {
   player.press("\r\x1b[B\x1b[C\x1b[C\x1b[Cb\x1b[D\t\tbo", until: "Get a second opinion?")
   player.press("\r", until: "✗ Not backed up")
   player.press("\x1b", until: "✓ Happier: Crumley")
+  player.press("b", until: "2 (empty)")
+  player.press("u", until: "✗ Up early: Brill")
   player.press("s\r\r\r", until: "55 of 100 marks")
   _ = player.quit("qy")
 }
