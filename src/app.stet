@@ -1,8 +1,9 @@
 // The state of the interface, and what the player can do to it.
 import ./funder { judge, marks_for_claims }
 import ./game { Game }
+import ./history { Position }
 import ./people { Measure, Trait, measure_count }
-import ./round { Position, Refusal, Report }
+import ./round { Refusal, Report }
 import ./slices { Direction, everyone }
 
 pub type Answer = claims | nothing_works

@@ -1,8 +1,9 @@
 // A game is five rounds, each at a different charity. The seed settles all of them.
 import random { Rng }
 import ./charity { Charity }
+import ./history { Position }
 import ./people { Measure }
-import ./round { Position, Refusal, Report, Round }
+import ./round { Refusal, Report, Round }
 import ./slices { Slice }
 import ./world { World }
 

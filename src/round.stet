@@ -5,8 +5,9 @@
 // the opinion.
 import ./comparison { compare }
 import ./funder { Headline, Marks, Verdict, full_marks, judge }
+import ./history { History, Position }
 import ./opinion { Check, Opinion }
-import ./people { Measure, Person, Trait, measure_count }
+import ./people { Measure, Person, measure_count }
 import ./recap { Glance, Nature }
 import ./slices { Slice, everyone }
 import ./world { Truth, World }
@@ -26,17 +27,12 @@ pub data Report {
 
 pub fn Report.said_nothing_works(self) -> Bool { @verdicts.is_empty() }
 
-// What an undo puts back. It leaves out the slices tried and the opinion, since the player can't
-// unsee results.
-pub data Position { trait: Trait, slice: Slice, measure: Measure, bookmarks: List<Headline> }
-
 pub type Round {
   world: World,
   pub readonly slice: Slice,
   pub readonly tried: Set<Slice>,
   pub readonly bookmarks: List<Headline> = [],
-  // The position before each move. They're frozen because every key copies the round.
-  pub readonly history: List<Frozen<Position>> = [],
+  pub readonly history: History = :empty,
   pub readonly opinion: Opinion? = none,
   pub readonly report: Report? = none,
 }
@@ -167,7 +163,7 @@ pub fn Round.toggle_bookmark(edit self, measure: Measure) {
 pub fn Round.remember(edit self, take position: Position) {
   require @report is none
 
-  @history.push(Frozen.of(position))
+  @history.push(position)
 }
 
 // Goes back to the last position that was kept, and returns it for its trait and measure.
@@ -175,7 +171,7 @@ pub fn Round.undo(edit self) -> Position {
   if @report is not none { fail Refusal.already_answered }
   position = @history.pop() else fail Refusal.nothing_to_undo
   (@slice, @bookmarks) = (position.slice, position.bookmarks)
-  position.value
+  position
 }
 
 // The game decides whether the player may ask.
