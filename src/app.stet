@@ -59,8 +59,20 @@ fn App.position(self) -> Position {
   }
 }
 
+spec fn App.has_moved_from(self, earlier: App) -> Bool {
+  @game.round.slice != earlier.game.round.slice
+    or @measure != earlier.measure
+    or @game.round.bookmarks != earlier.game.round.bookmarks
+}
+
 // A move that's refused or changes nothing leaves nothing to undo.
 pub fn App.make(edit self, move: Move) {
+  claim @game.continues(old @game) and @game.index == old @game.index
+
+  spec earlier = (old @game.round.history).positions()
+  claim @game.round.history.positions()
+    == if @has_moved_from(old self) { earlier + [(old self).position()] } else { earlier }
+
   before = @position()
   match move {
     :step_level(direction) => @game.look_at(@game.round.slice.stepped(@trait, direction))
@@ -81,12 +93,44 @@ fn App.go_to_bookmark(edit self, index: Size) {
 }
 
 pub fn App.undo(edit self) {
+  // It goes back by just one move, and isn't a move itself. With none left, it only says so.
+  spec before = old @game.round
+  claim if before.report is none and not before.history.positions().is_empty() {
+    before.history.positions() == @game.round.history.positions() + [@position()]
+  } else {
+    @refusal is not none and identical(self, App { ..old self, refusal: @refusal })
+  }
+
+  // It can't be used to hide a slice, win back an opinion, or change an answer or earlier marks.
+  claim @game.continues(old @game) and identical(@game.round.tried, before.tried)
+  claim @game.round.opinion == before.opinion
+    and @game.opinions_left() == (old @game).opinions_left()
+  claim @game.round.report == before.report and @game.past == old @game.past
+
   position = @game.undo() catch refusal {
     @refusal = refusal
     return
   }
 
   (@trait, @measure) = (position.trait, position.measure)
+}
+
+// Only for the proof: an undo takes back any move, even if another trait has been selected since.
+pub fn undo_takes_back_a_move(start: App, move: Move, selected: Trait) -> ProofOnly<Bool> {
+  claim result
+
+  var app = copy start
+  app.make(move)
+  spec was_a_move = app.has_moved_from(start)
+  app.trait = selected
+  app.undo()
+  proof_only(
+    if was_a_move {
+      not app.has_moved_from(start)
+        and app.trait == start.trait
+        and app.game.round.history.positions() == start.game.round.history.positions()
+    }
+  )
 }
 
 // An opinion that has been given is shown again for free.

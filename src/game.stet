@@ -129,10 +129,15 @@ pub fn Game.ask_for_opinion(edit self) {
 // Other modules play the round through these, so that they can't swap it for another.
 pub fn Game.look_at(edit self, slice: Slice) { @round.look_at(slice) }
 pub fn Game.toggle_bookmark(edit self, measure: Measure) { @round.toggle_bookmark(measure) }
-pub fn Game.remember(edit self, take position: Position) { @round.remember(position) }
 pub fn Game.undo(edit self) -> Position { @round.undo() }
 pub fn Game.send_claims(edit self) { @round.send_claims() }
 pub fn Game.declare_nothing_works(edit self) { @round.declare_nothing_works() }
+
+pub fn Game.remember(edit self, take position: Position) {
+  proved require @round.can_return_to(position)
+
+  @round.remember(position)
+}
 
 // Records the answered round, and deals the next one if there is one.
 pub fn Game.finish_round(edit self) {

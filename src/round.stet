@@ -62,6 +62,9 @@ pub type Round {
     @tried.has(headline.slice)
       and headline.seen == compare(@world.this_year, headline.slice, headline.measure)
   }
+  // An undo can only go back to a slice that was tried, and to bookmarks that keep those rules.
+  claim every position in @history.positions() { @can_return_to(position) }
+  claim every method except [remember, undo] { @history == old @history }
   // There's no opinion until the player asks, and then it never changes.
   claim every method except [ask_for_opinion] { @opinion == old @opinion }
   claim every method {
@@ -98,7 +101,7 @@ pub table Refusal  | message: Str {
 
 pub fn Round.new(take world: World) -> Round {
   claim result.world == world and result.report is none and result.bookmarks.is_empty()
-  claim result.opinion is none
+  claim result.opinion is none and result.history is :empty
   claim every slice: Slice { result.tried.has(slice) == (slice == everyone) }
 
   Round { world, slice: everyone, tried: Set.of([everyone]) }
@@ -114,6 +117,17 @@ pub spec fn Round.continues(self, earlier: Round) -> Bool {
     and @tried.has_all(earlier.tried)
     and (earlier.opinion is none or @opinion == earlier.opinion)
     and (earlier.report is none or identical(self, earlier))
+}
+
+pub spec fn Round.can_return_to(self, position: Position) -> Bool {
+  bookmarks = position.bookmarks
+  @tried.has(position.slice) and bookmarks.size <= 3 and every index, headline in bookmarks {
+    @tried.has(headline.slice)
+      and headline.seen == compare(@world.this_year, headline.slice, headline.measure)
+      and every earlier in bookmarks[..index] {
+        not earlier.is_about(headline.slice, headline.measure)
+      }
+  }
 }
 
 pub fn Round.this_year(self) -> [Person] { @world.this_year }
@@ -162,12 +176,27 @@ pub fn Round.toggle_bookmark(edit self, measure: Measure) {
 // Keeps the position that a move has just left.
 pub fn Round.remember(edit self, take position: Position) {
   require @report is none
+  proved require @can_return_to(position)
+  claim @history.positions() == (old @history).positions() + [position]
+  claim identical(self, Round { ..old self, history: @history })
 
   @history.push(position)
 }
 
 // Goes back to the last position that was kept, and returns it for its trait and measure.
 pub fn Round.undo(edit self) -> Position {
+  claim succeeds == (@report is none and not (old @history).positions().is_empty())
+  claim if fails {
+    identical(self, old self)
+  } else {
+    (old @history).positions() == @history.positions() + [result]
+      and @slice == result.slice
+      and @bookmarks == result.bookmarks
+  }
+
+  // It neither hides a slice from the recap nor adds one.
+  claim identical(@tried, old @tried)
+
   if @report is not none { fail Refusal.already_answered }
   position = @history.pop() else fail Refusal.nothing_to_undo
   (@slice, @bookmarks) = (position.slice, position.bookmarks)
