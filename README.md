@@ -17,6 +17,7 @@ Build it with `stet build`, and run it in a terminal of at least 80 by 24:
 | t | See the people in the slice |
 | b or Space | Bookmark the claim, or drop it |
 | 1 2 3 | Go to a bookmark |
+| u | Undo your last move |
 | o | Get a second opinion, or see this round's again |
 | s | Send the proposal |
 | n | Declare that nothing works |
@@ -24,6 +25,11 @@ Build it with `stet build`, and run it in a terminal of at least 80 by 24:
 | q | Quit, once you confirm with y |
 
 Nothing is saved, so q asks first. Any key but y goes back to where you were, and y quits and prints the seed with which to play the same rounds again. Ctrl-C anywhere, and q on the career screen or in a window that's too small, quit at once and print nothing.
+
+## Undoing
+While you're browsing, u takes back your last *move*, which is a key that changed the slice, the measure or the bookmarks. The ▸ returns to the trait that it was on, and a dropped claim to its place in the list. Press u again to go further back, as far as the start of the round. It passes over every other key, and costs no marks. There's no redo.
+
+You can't unsee results, so a slice that you take back still counts as tried, and a second opinion stays spent, with its signs.
 
 ## Marks
 A *lead* is how many percentage points the helped group is ahead. It gets one, two or three stars if luck alone would do as well less than 1 time in 20, 100 or 1,000.
@@ -63,6 +69,8 @@ A *miss* is a round with a real effect in which you said that nothing works. A f
 - An opinion is of just the claims that were bookmarked when you asked, with the sister charity's counts, and its signs are as given above. Just those claims have a sign. Asking changes nothing else in the round, so it tries no slice.
 - The claims that the recap has as not sent are just those that you asked about and didn't send, tested on next year's data.
 - The slices that count as tried are just those that the round has been to, once each.
+- A move and then an undo leave you on the same trait, slice and measure, with the same bookmarks in the same order. A step that's refused or changes nothing isn't kept as a move. Each undo takes back just the latest move that's left, and a round starts with none. With none left, it's refused and changes nothing else.
+- Undoing never changes the slices tried, an opinion, how many opinions are left, an answer or earlier rounds' marks.
 - With no effect planted, everyone has the same chance, helped or not. An effect is 20 points on one trait or 40 on two, and adds that to the chance of just the helped people in its slice, on its measure.
 - A lead with a star is classed as luck just when the effect reached nobody who's counted in it. A claim is classed as luck just when that's so of this year's lead and, if it held, of next year's too.
 - A game is over after five rounds. It has then had both a real round and a round of luck, and each round is recorded with its own results.
@@ -71,11 +79,11 @@ A *miss* is a round with a real effect in which you said that nothing works. A f
 The proofs are about the game's state, and stop short of what's drawn. Most cover only calls that don't panic, and they rely on Stet's libraries.
 
 ## What's checked as it runs
-- A round can't be left before it's answered. Until a game is over, it can't be given a title, and a new one can't be started.
+- A round can't be left before it's answered, or keep a move to undo afterward. Until a game is over, it can't be given a title, and a new one can't be started.
 - A year has at most a million people, which the proofs about counts and stars rely on.
 
 ## What's only tested
-- What each key does, and what each screen shows. Rounds are played with random keys beside a plain model that counts the people for itself, so every percentage has to have the counts of its own slice and measure. The model also checks the table, the opinion, the signs and costs, the verdicts and the recap's labels and tallies.
+- What each key does, and what each screen shows. Rounds are played with random keys beside a plain model that counts the people for itself, so every percentage has to have the counts of its own slice and measure. The model also checks which keys u takes back or passes over, the table, the opinion, the signs and costs, the verdicts and the recap's labels and tallies.
 - That q opens its question, that only y quits there, that the screen comes back exactly as it was drawn, and the seed that's printed.
 - That no screen gives away the truth or next year early, by its words or its colors, or shows more of the sister charity than you asked about.
 - That next year's people and the sister charity's are new, and that no two rounds have the same people.
