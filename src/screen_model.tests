@@ -246,12 +246,14 @@ fn Model.expect_opinion(self, screen: Str) {
 
 fn browse(edit player: Player, edit model: Model, moves: [Move]) {
   model.expect_browsing(player.press(""))
+  var is_undo_refused = false
   for move in moves {
-    has_nothing_to_undo = move is :undo and model.earlier.is_empty()
+    // A change of mind about quitting leaves even a refusal on the screen.
+    if move is not :nearly_quit { is_undo_refused = move is :undo and model.earlier.is_empty() }
     model.make(move)
     screen = player.press(move.key)
     model.expect_browsing(screen)
-    expect screen.contains("Nothing to undo.") == has_nothing_to_undo
+    expect screen.contains("Nothing to undo.") == is_undo_refused
   }
 
   model.expect_table(player.press("t"))

@@ -65,6 +65,12 @@ test "u passes over whatever isn't a move" {
   expect player.press("u") == screen
 }
 
+test "a refused undo is still shown after q and back, and the next key dismisses it" {
+  var player = Player.new(App.new(5))
+  expect player.press("\ruqb").contains("Nothing to undo.")
+  expect not player.press(down).contains("Nothing to undo.")
+}
+
 test "going to the bookmark that I'm already on isn't a move" {
   expect with_two_claims().press("2u").contains("1 {crumley}\n2 (empty)")
 }
