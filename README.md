@@ -59,6 +59,8 @@ A *miss* is a round with a real effect in which you said that nothing works. A f
 3. **Funder's Darling** from 450 marks, **Trusted Pair of Hands** from 350, **Hopeful Applicant** from 200, **Cherry Picker** from 100, and otherwise **Data Torturer.**
 
 ## What's proved
+The proofs are about the game's state. That each key does the right job, and that the screen shows the result, is only tested. Most of the proofs don't rule out a crash, and they rely on Stet's libraries.
+
 - Until the game is over, no key on any screen changes the round's truth, this year's data, next year's or the sister charity's, or takes back an opinion or an answer. Each new round comes from the seed alone, however you played the last.
 - Opening the question that q asks, and answering it, change nothing else in the game's state, such as the bookmarks, the slices tried, the answer or which screen you're on. In a window that's large enough, only the career screen quits without having asked, apart from Ctrl-C.
 - A comparison counts just the people in its slice, and a percentage is its counts rounded half up. A lead is within a point of the exact gap. The helped group never has a lead or a star unless a larger share of it succeeded.
@@ -67,19 +69,19 @@ A *miss* is a round with a real effect in which you said that nothing works. A f
 - Whether a claim holds, and a proposal's marks, are exactly as given under Marks and Second opinions. Declaring that nothing works earns full marks just when no effect was planted.
 - You get at most one opinion a round and two a game, and only from the screen that offers one. Within those limits, a round that has a bookmark and no answer is never refused one.
 - An opinion is of just the claims that were bookmarked when you asked, with the sister charity's counts, and its signs are as given above. Just those claims have a sign. Asking changes nothing else in the round, so it tries no slice.
-- The claims that the recap has as not sent are just those that you asked about and didn't send, tested on next year's data.
-- The slices that count as tried are just those that the round has been to, once each.
-- A move and then an undo leave you on the same trait, slice and measure, with the same bookmarks in the same order. A step that's refused or changes nothing isn't kept as a move. Each undo takes back just the latest move that's left, and a round starts with none. With none left, it's refused and changes nothing else.
+- The recap's list of unsent claims has just those that you asked about and didn't send, each tested on next year's data.
+- The slices that count as tried are just those that you've been to in this round, once each.
+- Undoing a move puts you back on the trait, slice and measure that you had before it, with the same bookmarks in the same order.
+- Each undo takes back just your latest move that hasn't been undone. Anything that was refused or changed nothing doesn't count as a move. A round starts with nothing to undo, and whenever there's nothing, an undo is refused and changes nothing else.
 - Undoing never changes the slices tried, an opinion, how many opinions are left, an answer or earlier rounds' marks.
 - With no effect planted, everyone has the same chance, helped or not. An effect is 20 points on one trait or 40 on two, and adds that to the chance of just the helped people in its slice, on its measure.
-- A lead with a star is classed as luck just when the effect reached nobody who's counted in it. A claim is classed as luck just when that's so of this year's lead and, if it held, of next year's too.
+- The recap calls a starred lead luck just when no real effect reached anyone who's counted in it. It judges a claim by this year's lead in the same way, but a claim that held is luck only if next year's lead was luck too.
 - A game is over after five rounds. It has then had both a real round and a round of luck, and each round is recorded with its own results.
 - You're never a Cherry Picker or a Data Torturer unless a claim of yours flopped. You're a Professional Skeptic just when you sent no claim in any round, and then at least one effect was real.
 
-The proofs are about the game's state, and stop short of what's drawn. Most cover only calls that don't panic, and they rely on Stet's libraries.
-
 ## What's checked as it runs
-- A round can't be left before it's answered, or keep a move to undo afterward. Until a game is over, it can't be given a title, and a new one can't be started.
+- You can't go on to the next round until you've answered this one. Once you've answered, no more moves are recorded.
+- You can't get a title, or start a new game, until this game is over.
 - A year has at most a million people, which the proofs about counts and stars rely on.
 
 ## What's only tested
