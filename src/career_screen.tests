@@ -1,5 +1,5 @@
 import ./game { planted_effect }
-import ./player { Player, down, escape, right }
+import ./player { Player, down, escape, left, right }
 import ./slices
 import ./world
 
@@ -113,4 +113,47 @@ test "fewer misses than rounds with a flop leave the title to the marks" {
   screen = career_after(5, [claim_crumley, deny, claim_everyone, deny, claim_everyone])
   expect screen.count("real effect nothing works") == 1 and screen.count("1 claim, 0 held") == 2
   expect screen.contains("\n195 of 500 marks") and screen.contains("★ Cherry Picker\n")
+}
+
+// On `--seed 14`, only round 4 has an effect. These are the keys to bookmark a claim.
+const fluke = "{left}{down.repeat(3)}{left}\tb"  // "Got a job: 65+, No pet", in round 1
+const finding = "{down.repeat(4)}{left}b"        // "Calmer: Water", in round 4
+
+// The keys for a whole round, in which these keys bookmark the claims that are sent.
+fn send(bookmarking: Str) -> Text {
+  "\r{bookmarking}s\r{"\r".repeat(bookmarking.count("b"))}\r\r"
+}
+
+fn seed_14_career(round_1: Str = deny, round_4: Str = deny) -> Text {
+  career_after(14, [round_1, deny, deny, round_4, deny])
+}
+
+test "fine marks with no real claim make a Charmed Life" {
+  went_out = "\tb"
+  screen = each(seed_14_career(round_1: send(fluke)), seed_14_career(round_4: send(went_out)))
+  expect screen.contains("\n400 of 500 marks")
+  expect screen.contains("★ Charmed Life\nFine marks, but not one of your claims was real.\n")
+}
+
+test "a Funder's Darling who sent a claim that was luck is told so, even if it flopped" {
+  (round_1, round_4, marks) =
+    each((send(fluke), send(finding), 485), (Text(deny), send("{finding}c\tb"), 465))
+
+  screen = seed_14_career(round_1, round_4)
+  expect screen.contains("\n{marks} of 500 marks")
+  expect screen.contains("★ Funder's Darling\nThe funder adores you, though some of it was luck.\n")
+}
+
+test "a fluke that I asked about and didn't send doesn't count against me" {
+  screen = seed_14_career(each(Text(deny), "\r{fluke}o\r{escape}n\r\r\r"), send(finding))
+  expect screen.contains("\n485 of 500 marks")
+  expect screen.contains(
+    "★ Funder's Darling\nYour numbers are flattering and, disturbingly, true.\n"
+  )
+}
+
+test "a claim that's only partly real is enough for a Trusted Pair of Hands" {
+  screen = seed_14_career(send(fluke), round_4: send("b"))
+  expect screen.contains("\n430 of 500 marks")
+  expect screen.contains("★ Trusted Pair of Hands\nYou can usually tell a finding from a fluke.\n")
 }
