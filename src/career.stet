@@ -24,8 +24,26 @@ table title_for_marks(marks: Int) -> Title {
   else      => :torturer
 }
 
+// Whether the player sent a claim that its recap didn't call "Only luck" or "Lucky twice".
+spec fn sent_a_real_claim(game: Game) -> Bool {
+  any past in game.past {
+    any nature in past.report.natures { nature is :real | :partly_real | :real_but_flopped }
+  }
+}
+
+spec fn sent_a_fluke(game: Game) -> Bool {
+  any past in game.past {
+    any nature in past.report.natures { nature is :only_luck | :lucky_twice }
+  }
+}
+
 pub fn title(game: Game) -> Title {
   require game.is_over()
+
+  // Nobody is told that they can tell a finding from a fluke unless they found something, or that
+  // their numbers are true unless all of them were.
+  claim if result is :trusted { sent_a_real_claim(game) }
+  claim if result is :darling { sent_a_real_claim(game) and not sent_a_fluke(game) }
 
   // Nobody is scolded for their numbers unless one of their claims flopped.
   claim if result is :cherry_picker | :torturer {
