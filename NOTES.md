@@ -15,9 +15,10 @@
 9. I'm never called a Cherry Picker or a Data Torturer unless a claim of mine flopped.
 10. I learn the sister charity's results only for the claims that were bookmarked when I asked for a second opinion, and I can ask only once a round and twice a game.
 11. Asking changes neither the truth nor anyone's results, and shows nothing of next year.
-12. If I never ask, each seed deals the same rounds, and earns the same marks and title, as before there were opinions.
+12. If I never ask, each seed deals the same rounds, and earns the same marks, as before there were opinions.
 13. A move followed by u leaves me on the same slice and measure, with the same bookmarks in the same order.
-14. If I never press u, every game plays as it did before there was an undo key.
+14. If I never press u, having an undo key makes no difference to my game.
+15. I'm never told that I can tell a finding from a fluke unless a claim of mine was real, or that my numbers are true if one was luck.
 
 ## Other rules
 - The view of everyone counts as the first slice tried. Passing through a slice with the arrows counts too, since its results are shown.

@@ -52,11 +52,12 @@ In each round, a sister charity has run the same program with 1,600 other people
 Next year alone decides whether a claim holds, and the best one that holds is paid whatever its sign. After asking, you can go on slicing, dropping and bookmarking, and o shows the same opinion again for free. The recap says how the claims that you asked about and didn't send would have done. They earn and cost nothing.
 
 ## Titles
-A *miss* is a round with a real effect in which you said that nothing works. A flop counts here even if it cost nothing. The first of these that fits gives your title:
+A *miss* is a round with a real effect in which you said that nothing works. A flop counts here even if it cost nothing. A claim that you sent was *luck* if its recap said "Only luck" or "Lucky twice", and otherwise it was *real*, even if only partly, or if it flopped. The first of these that fits gives your title:
 
 1. **Professional Skeptic,** if you said that nothing works in all five rounds, whatever your marks.
 2. **Shrinking Violet,** if you have under 200 marks, and either no flop at all, or more misses than rounds with a flop. A round with several flops counts once.
-3. **Funder's Darling** from 450 marks, **Trusted Pair of Hands** from 350, **Hopeful Applicant** from 200, **Cherry Picker** from 100, and otherwise **Data Torturer.**
+3. **Charmed Life,** if you have 350 marks or more, and none of your claims was real.
+4. **Funder's Darling** from 450 marks, **Trusted Pair of Hands** from 350, **Hopeful Applicant** from 200, **Cherry Picker** from 100, and otherwise **Data Torturer.** A Funder's Darling who sent a claim that was luck is told so.
 
 ## What's proved
 The proofs are about the game's state. That each key does the right job, and that the screen shows the result, is only tested. Most of the proofs don't rule out a crash, and they rely on Stet's libraries.
@@ -78,6 +79,7 @@ The proofs are about the game's state. That each key does the right job, and tha
 - The recap calls a starred lead luck just when no real effect reached anyone who's counted in it. It judges a claim by this year's lead in the same way, but a claim that held is luck only if next year's lead was luck too.
 - A game is over after five rounds. It has then had both a real round and a round of luck, and each round is recorded with its own results.
 - You're never a Cherry Picker or a Data Torturer unless a claim of yours flopped. You're a Professional Skeptic just when you sent no claim in any round, and then at least one effect was real.
+- You're never a Trusted Pair of Hands or a Funder's Darling unless a claim of yours was real, or a Charmed Life if one was. A Funder's Darling gets the remark about luck just when a claim was luck.
 
 ## What's checked as it runs
 - You can't go on to the next round until you've answered this one. Once you've answered, no more moves are recorded.

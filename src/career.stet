@@ -8,6 +8,8 @@ const respectable_marks = 200
 
 pub table Title | words: Str              | remark: Str {
   darling       | "Funder's Darling"      | "Your numbers are flattering and, disturbingly, true."
+  lucky_darling | "Funder's Darling"      | "The funder adores you, though some of it was luck."
+  charmed       | "Charmed Life"          | "Fine marks, but not one of your claims was real."
   trusted       | "Trusted Pair of Hands" | "You can usually tell a finding from a fluke."
   hopeful       | "Hopeful Applicant"     | "A stopped clock would have done about as well."
   cherry_picker | "Cherry Picker"         | "Such lovely numbers. Such a pity about next year."
@@ -45,6 +47,10 @@ pub fn title(game: Game) -> Title {
   claim if result is :trusted { sent_a_real_claim(game) }
   claim if result is :darling { sent_a_real_claim(game) and not sent_a_fluke(game) }
 
+  // Nor is anyone's success put down to luck that they didn't have.
+  claim if result is :charmed { not sent_a_real_claim(game) }
+  claim if result is :lucky_darling { sent_a_real_claim(game) and sent_a_fluke(game) }
+
   // Nobody is scolded for their numbers unless one of their claims flopped.
   claim if result is :cherry_picker | :torturer {
     any past in game.past {
@@ -60,10 +66,14 @@ pub fn title(game: Game) -> Title {
   misses = game.past.count(past => is_miss(past.report))
   rounds_with_a_flop = game.past.count(past => flop_count(past.report.verdicts) > 0)
   was_timid = rounds_with_a_flop == 0 or misses > rounds_with_a_flop
-  if was_timid and game.marks() < respectable_marks {
-    :violet
-  } else {
-    title_for_marks(game.marks())
+  if was_timid and game.marks() < respectable_marks { return :violet }
+
+  was_all_luck = game.past.all(past => past.report.natures.all(nature => nature.is_luck()))
+  had_luck = game.past.any(past => past.report.natures.any(nature => nature.is_luck()))
+  match title_for_marks(game.marks()) {
+    :darling | :trusted if was_all_luck => :charmed
+    :darling if had_luck => :lucky_darling
+    earned => earned
   }
 }
 

@@ -1,6 +1,7 @@
 import ./funder { Finding, Headline, Verdict }
 import ./game { game_with }
 import ./opinion { Check, Opinion }
+import ./recap { Nature }
 import ./round { Report }
 import ./samples { in_town, sample_world }
 
@@ -17,23 +18,24 @@ test "each title covers its range of marks" {
 }
 
 // The ways that a round can go.
-table Play     | is_real: Bool | held: Size | flops: Size | marks: Int {
-  right_denial | false         | 0          | 0           | 100
-  miss         | true          | 0          | 0           | 0
-  modest_claim | true          | 1          | 0           | 5
-  bold_claim   | true          | 1          | 0           | 95
-  fooled       | false         | 0          | 1           | 0
-  unlucky      | true          | 0          | 3           | 0
-  mixed        | true          | 1          | 1           | 80
+table Play     | is_real: Bool | held: [Nature] | flops: [Nature]        | marks: Int {
+  right_denial | false         | []             | []                     | 100
+  miss         | true          | []             | []                     | 0
+  modest_claim | true          | [:partly_real] | []                     | 5
+  bold_claim   | true          | [:real]        | []                     | 95
+  lucky        | false         | [:lucky_twice] | []                     | 100
+  fooled       | false         | []             | [:only_luck]           | 0
+  unlucky      | true          | []             | [:real_but_flopped; 3] | 0
+  mixed        | true          | [:real]        | [:only_luck]           | 80
 }
 
 fn Play.report(self) -> Report {
   world = sample_world(has_effect: @is_real)
   headline = Headline.of(world.this_year, in_town(0), 0) else panic("Ashby has a lead")
-  findings = List.filled(@held, Finding.held) + List.filled(@flops, Finding.vanished)
+  findings = @held.map(_ => Finding.held) + @flops.map(_ => Finding.vanished)
   Report {
     verdicts: findings.map(finding => Verdict { headline, fresh: headline.seen, finding }),
-    natures: [],
+    natures: @held + @flops,
     marks: @marks,
     truth: world.truth,
     glances: [],
@@ -47,6 +49,10 @@ fn expected_title(plays: [Play]) -> Title {
   marks = plays.sum(play => play.marks)
   misses = plays.count(play => play is :miss)
   flops = plays.count(play => play is :fooled | :unlucky | :mixed)
+  any_real = plays.any(play => play is :modest_claim | :bold_claim | :unlucky | :mixed)
+  any_luck = plays.any(play => play is :lucky | :fooled | :mixed)
+  if marks >= 350 and not any_real { return :charmed }
+  if marks >= 450 and any_luck { return :lucky_darling }
   if marks < 200 and (flops == 0 or misses > flops) { :violet } else { title_for_marks(marks) }
 }
 

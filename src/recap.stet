@@ -63,6 +63,8 @@ pub type Nature =
   | real
   | real_but_flopped
 
+pub fn Nature.is_luck(self) -> Bool { self is :only_luck | :lucky_twice }
+
 pub fn nature(world: World, verdict: Verdict) -> Nature {
   // A claim is called luck just when every lead that spoke for it was.
   spec claimed = verdict.headline
