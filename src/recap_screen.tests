@@ -1,4 +1,4 @@
-import ./player { browsing, browsing_in, down, right, up }
+import ./player { Player, browsing, browsing_in, down, left, right, up }
 import ./samples { world_where_ashby_goes_on_to, world_with_dog_owner }
 
 const claim_ashby_and_brill = "{down}{right}b{right}bs\r\r\r\r"
@@ -68,4 +68,16 @@ test "marks that don't fit are counted" {
   var frame = Frame.new((12, 2))
   draw_glances(edit frame, List.filled(25, Glance.dull))
   expect frame.text().lines() == ["············", "and 13 more"]
+}
+
+// Starts with `--seed 5`, sends "Happier: Crumley" and "Up early: Brill", and holds Enter.
+fn after_holding_enter() -> Player {
+  var player = Player.new(App.new(5))
+  _ = player.press("\r{down}{right.repeat(3)}b{left}\t\tbs" + "\r".repeat(50))
+  player
+}
+
+test "holding Enter after sending stops at the recap" {
+  screen = after_holding_enter().press("")
+  expect screen.contains("Round 1 of 5") and screen.contains("You tried 4 slices.")
 }
