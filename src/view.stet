@@ -27,6 +27,12 @@ pub fn show(edit app: App) {
     old app.screen is :confirm_opinion
   }
 
+  // Once a round has been answered, the game stays just as it is until Space is pressed on the
+  // recap.
+  claim if old app.screen is :verdicts(_) | :recap and not identical(app.game, old app.game) {
+    old app.screen is :recap and ui.is_pressed(:char(' ')) returned true
+  }
+
   // Opening the question that q asks, leaving it open and answering it change nothing else.
   claim if old app.quitting is not :no or app.quitting is not :no {
     identical(app, App { ..old app, quitting: app.quitting })
