@@ -19,6 +19,7 @@
 13. A move followed by u leaves me on the same slice and measure, with the same bookmarks in the same order.
 14. If I never press u, having an undo key makes no difference to my game.
 15. I'm never told that I can tell a finding from a fluke unless a claim of mine was real, or that my numbers are true if one was luck.
+16. However often I press Enter, I never get past a recap, and looking back at the funder's reply changes nothing.
 
 ## Other rules
 - The view of everyone counts as the first slice tried. Passing through a slice with the arrows counts too, since its results are shown.

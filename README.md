@@ -24,6 +24,8 @@ Build it with `stet build`, and run it in a terminal of at least 80 by 24:
 | ? | Help |
 | q | Quit, once you confirm with y |
 
+Once you've answered, Enter opens the funder's results one at a time, and then the recap, where it stops. There, Esc shows the funder's reply again, and Enter comes back. Space carries on to the next round, or to your career.
+
 Nothing is saved, so q asks first. Any key but y goes back to where you were, and y quits and prints the seed with which to play the same rounds again. Ctrl-C anywhere, and q on the career screen or in a window that's too small, quit at once and print nothing.
 
 ## Undoing
@@ -64,6 +66,7 @@ The proofs are about the game's state. That each key does the right job, and tha
 
 - Until the game is over, no key on any screen changes the round's truth, this year's data, next year's or the sister charity's, or takes back an opinion or an answer. Each new round comes from the seed alone, however you played the last.
 - Opening the question that q asks, and answering it, change nothing else in the game's state, such as the bookmarks, the slices tried, the answer or which screen you're on. In a window that's large enough, only the career screen quits without having asked, apart from Ctrl-C.
+- On the funder's reply and the recap, no key but Space on the recap finishes the round, or changes its results or any marks.
 - A comparison counts just the people in its slice, and a percentage is its counts rounded half up. A lead is within a point of the exact gap. The helped group never has a lead or a star unless a larger share of it succeeded.
 - The stars follow the chi-squared test, with Yates's correction, and their arithmetic can't overflow.
 - A round has up to three bookmarks, all different, each with this year's counts. Dropping one removes just that one. The funder tests just the bookmarks, on next year's data.
@@ -89,6 +92,7 @@ The proofs are about the game's state. That each key does the right job, and tha
 ## What's only tested
 - What each key does, and what each screen shows. Rounds are played with random keys beside a plain model that counts the people for itself, so every percentage has to have the counts of its own slice and measure. The model also checks which keys u takes back or passes over, the table, the opinion, the signs and costs, the verdicts and the recap's labels and tallies.
 - That q opens its question, that only y quits there, that the screen comes back exactly as it was drawn, and the seed that's printed.
+- That Enter stays on the recap, and that Esc and Enter bring back the funder's reply and the recap exactly as they were drawn.
 - That no screen gives away the truth or next year early, by its words or its colors, or shows more of the sister charity than you asked about.
 - That next year's people and the sister charity's are new, and that no two rounds have the same people.
 - That a seed deals the rounds that it did before there were opinions, for five seeds.

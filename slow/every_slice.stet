@@ -31,6 +31,8 @@ fn main() {
     "n\r\r",
     until: "You tried 15,625 slices. On 3 measures each, that's 46,875 comparisons.",
   )
+  player.press("\x1b", until: "of 100 marks")
+  player.press("\r", until: "You tried 15,625 slices.")
   player.press("q", until: "Quit this game?")
   player.press("q", until: "You tried 15,625 slices.")
   _ = player.quit("qy")

@@ -21,7 +21,7 @@ fn play_round(edit player: Player, denies_luck: Bool) -> Text {
   held = verdicts.count("HELD")
   said = if denies { "nothing works" } else { "{claims.with_noun("claim", "claims")}, {held} held" }
   truth = if effect is none { "only luck" } else { "real effect" }
-  _ = player.press("\r\r")
+  _ = player.press("\r ")
   "{title} {truth} {said} {word_before(" slice", browsing)} {word_before(" of 100 marks", verdicts)}"
 }
 
@@ -64,15 +64,15 @@ test "a player who always knows the truth becomes the funder's darling" {
 }
 
 // The keys for a whole round, from its briefing.
-const deny = "\rn\r\r\r"
-const claim_everyone = "\rbs\r\r\r\r"
+const deny = "\rn\r\r "
+const claim_everyone = "\rbs\r\r\r "
 
 fn career_after(seed: Int, rounds: [Text]) -> Text {
   Player.new(App.new(seed)).press(rounds.join(""))
 }
 
 test "the career says in which rounds I asked, even if I then said that nothing works" {
-  ask_and_deny = "\r{down}{right}b{right}b{right}b{right}bo\r{escape}n\r\r\r"
+  ask_and_deny = "\r{down}{right}b{right}b{right}b{right}bo\r{escape}n\r\r "
   (asked, words) = each(("1", "round 1"), ("5", "round 5"), ("25", "rounds 2 and 5"))
   rounds: List<Text> =
     "12345".char_list().map(digit => if asked.contains("{digit}") { ask_and_deny } else { deny })
@@ -91,7 +91,7 @@ test "saying that nothing works five times makes a Professional Skeptic, whateve
 test "few marks and no flop make a Shrinking Violet" {
   var player = Player.new(App.new(10))
   expect player.press("{deny}\r\t\tb").contains("Up early: Everyone")
-  screen = player.press("s\r\r\r\r" + deny.repeat(3))
+  screen = player.press("s\r\r\r " + deny.repeat(3))
   expect screen.contains("1 claim, 1 held 1 35\n") and screen.contains("\n135 of 500 marks")
   expect screen.contains("★ Shrinking Violet\nThere was more to boast of than you dared to say.\n")
 }
@@ -109,7 +109,7 @@ test "as many misses as rounds with a flop leave the title to the marks" {
 }
 
 test "fewer misses than rounds with a flop leave the title to the marks" {
-  claim_crumley = "\r{down}{right.repeat(3)}bs\r\r\r\r"
+  claim_crumley = "\r{down}{right.repeat(3)}bs\r\r\r "
   screen = career_after(5, [claim_crumley, deny, claim_everyone, deny, claim_everyone])
   expect screen.count("real effect nothing works") == 1 and screen.count("1 claim, 0 held") == 2
   expect screen.contains("\n195 of 500 marks") and screen.contains("★ Cherry Picker\n")
@@ -120,9 +120,7 @@ const fluke = "{left}{down.repeat(3)}{left}\tb"  // "Got a job: 65+, No pet", in
 const finding = "{down.repeat(4)}{left}b"        // "Calmer: Water", in round 4
 
 // The keys for a whole round, in which these keys bookmark the claims that are sent.
-fn send(bookmarking: Str) -> Text {
-  "\r{bookmarking}s\r{"\r".repeat(bookmarking.count("b"))}\r\r"
-}
+fn send(bookmarking: Str) -> Text { "\r{bookmarking}s\r{"\r".repeat(bookmarking.count("b"))}\r " }
 
 fn seed_14_career(round_1: Str = deny, round_4: Str = deny) -> Text {
   career_after(14, [round_1, deny, deny, round_4, deny])
@@ -145,7 +143,7 @@ test "a Funder's Darling who sent a claim that was luck is told so, even if it f
 }
 
 test "a fluke that I asked about and didn't send doesn't count against me" {
-  screen = seed_14_career(each(Text(deny), "\r{fluke}o\r{escape}n\r\r\r"), send(finding))
+  screen = seed_14_career(each(Text(deny), "\r{fluke}o\r{escape}n\r\r "), send(finding))
   expect screen.contains("\n485 of 500 marks")
   expect screen.contains(
     "★ Funder's Darling\nYour numbers are flattering and, disturbingly, true.\n"

@@ -31,7 +31,7 @@ test "q and y say how to play the same rounds again" {
   expect printed_afterward() == "To play these rounds again, add --seed 5\n"
 }
 
-const whole_game = "\rn\r\r\r".repeat(5)
+const whole_game = "\rn\r\r ".repeat(5)
 
 test "the seed that's printed is that of the game that was given up" {
   run_as_written()

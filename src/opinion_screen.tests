@@ -137,7 +137,7 @@ test "saying that nothing works sends none of the claims that were asked about" 
 
 test "two opinions last a game, and a new game has two again" {
   var player = Player.new(App.new(14))
-  expect player.press("{bookmark_two_flukes}o\r{escape}n\r\r\r").contains("1 opinion left")
+  expect player.press("{bookmark_two_flukes}o\r{escape}n\r\r ").contains("1 opinion left")
 
   opinion = player.press("{bookmark_everyone}o\r")
   expect opinion.contains("The sister charity's opinion") and opinion.contains("0 opinions left")
@@ -145,10 +145,10 @@ test "two opinions last a game, and a new game has two again" {
   expect player.press("o") == opinion
 
   none_left = "You have no second opinions left"
-  expect player.press("{escape}n\r\r\r\ro").contains(none_left)
+  expect player.press("{escape}n\r\r \ro").contains(none_left)
   screen = player.press("{left}b\tb\tbo")
   expect screen.contains(none_left) and screen.count("(empty)") < 3
 
-  expect player.press("n\r\r\r" + "\rn\r\r\r".repeat(2)).contains("opinion in rounds 1 and 2.")
+  expect player.press("n\r\r " + "\rn\r\r ".repeat(2)).contains("opinion in rounds 1 and 2.")
   expect player.press("p").contains("2 opinions left")
 }

@@ -82,7 +82,7 @@ const places: List<Text> = [
   "\r{down}{right.repeat(3)}bs\r",
   "\r{down}{right.repeat(3)}bs\r\r",
   "\r{down}{right.repeat(3)}bs\r\r\r",
-  "\rn\r\r\r".repeat(4) + "\rn\r\r",  // the last recap
+  "\rn\r\r ".repeat(4) + "\rn\r\r",  // the last recap
 ]
 
 fn at(place: Str) -> Player {
@@ -112,7 +112,7 @@ test "after q, any key but y goes back to the same screen, and does nothing else
 
 // Enter comes up more often, so that a short run reaches the funder.
 const game_keys: List<Text> = [up, down, left, right, page_down, escape]
-  + "\tbbct?1uossn\r\r\r\r".char_list().map(key => "{key}")
+  + "\tbbct?1uossn\r\r\r\r  ".char_list().map(key => "{key}")
 
 // Each is a key to play, and then one to answer the question with.
 type Presses = List<(u8, u8)> where it.size <= 40

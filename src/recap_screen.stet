@@ -32,8 +32,11 @@ pub fn show(edit app: App) {
   // This takes every row that's left. A spacer would take half, and cut off the tallies.
   look.heading("Along the way")
   ui.column(padding: (1, 0), () => slicing_rows(app.game.round.tried.size, report.glances))
-  look.key_hints([("Enter", "carry on"), ("q", "quit")])
-  if ui.is_pressed(:enter) { app.finish_round() }
+
+  // Enter leads here, so it mustn't lead on, or holding it would skip the recap for good.
+  look.key_hints([("Space", "carry on"), ("Esc", "see the funder's reply again"), ("q", "quit")])
+  if ui.is_pressed(:escape) { app.screen = :verdicts(report.verdicts.size) }
+  if ui.is_pressed(:char(' ')) { app.finish_round() }
 }
 
 fn truth_rows(app: App, truth: Truth) {

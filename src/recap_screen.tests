@@ -1,4 +1,4 @@
-import ./player { Player, browsing, browsing_in, down, left, right, up }
+import ./player { Player, browsing, browsing_in, down, escape, left, right, up }
 import ./samples { world_where_ashby_goes_on_to, world_with_dog_owner }
 
 const claim_ashby_and_brill = "{down}{right}b{right}bs\r\r\r\r"
@@ -80,4 +80,37 @@ fn after_holding_enter() -> Player {
 test "holding Enter after sending stops at the recap" {
   screen = after_holding_enter().press("")
   expect screen.contains("Round 1 of 5") and screen.contains("You tried 4 slices.")
+}
+
+test "the recap's hints say how to carry on, and how to look back" {
+  screen = after_holding_enter().press("")
+  expect screen.ends_with("\nSpace carry on Esc see the funder's reply again q quit")
+}
+
+test "Esc looks back at the funder's reply as often as I like, and the round is marked once" {
+  var player = after_holding_enter()
+  (app, before) = (copy player.app, player.frame_after("").runs())
+  for _ in 0..2 {
+    reply = player.press(escape)
+    expect reply.contains("Next year helped 45% (87/195) no help 29% (55/190) +16 ★★\nHELD")
+    expect reply.contains("Next year helped 35% (79/226) no help 37% (77/210) -2\nFLOPPED")
+    expect reply.contains("\n75 of 100 marks")
+    expect player.frame_after("\r").runs() == before and player.app == app
+  }
+
+  screen = player.press(" ".repeat(10))
+  expect screen.contains("Round 2 of 5 · 75 marks so far")
+  expect screen.contains("You write the grants")
+}
+
+test "the last recap looks back at the reply to my letter, and Space leads to the career" {
+  var player = Player.new(App.new(14))
+  screen = player.press("\rn\r\r ".repeat(4) + "\rn\r\r")
+  expect screen.contains("Round 5 of 5") and screen.contains("What was really going on")
+  expect player.press("\r") == screen
+  expect player.press(escape).contains("The funder has your letter framed.")
+
+  career = player.press("\r ")
+  expect career.contains("\n400 of 500 marks") and career.contains("★ Professional Skeptic\n")
+  expect player.press("   ") == career
 }

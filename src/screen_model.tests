@@ -404,7 +404,14 @@ fn answer(edit player: Player, model: Model, sent: [Pick]) {
     for opened in 0..=model.bookmarks.size { model.expect_verdicts(player.press("\r"), opened) }
   }
 
+  reply = player.frame_after("").runs()
   model.expect_recap(player.press("\r"), sent)
+
+  // Enter stays on the recap, and Esc looks back at the funder's reply, as it was left.
+  recap = player.frame_after("").runs()
+  expect player.frame_after("\r").runs() == recap
+  expect player.frame_after(escape).runs() == reply
+  expect player.frame_after("\r").runs() == recap
 }
 
 fn play_round(seed: Int, moves: [Move]) {

@@ -6,7 +6,7 @@ import ./world { Truth, World }
 
 // Bookmarks and Enter come up more often, so that a short run reaches the funder.
 const keys: List<Text> = [up, down, left, right, right, escape]
-  + "\tbbbct?123uoossnq\r\r\r\r".char_list().map(key => "{key}")
+  + "\tbbbct?123uoossnq\r\r\r\r  ".char_list().map(key => "{key}")
 
 type Presses = List<u8> where it.size <= 60
 

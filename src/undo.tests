@@ -82,15 +82,15 @@ test "u takes nothing back from a question, or from the last round" {
   expect player.press("u").contains("1 {crumley}\n2 (empty)")
   expect player.press("s\r\r").contains("\n95 of 100 marks")
 
-  screen = player.press("\r\r\ru")
+  screen = player.press("\r \ru")
   expect screen.contains("Round 2 of 5") and screen.contains("\nNothing to undo.\n")
 }
 
 test "u does nothing on the other screens" {
   var player = with_two_claims()
-  to_career = "n\r\r\r" + "\r\tn\r\r\r".repeat(4)
+  to_career = "n\r\r " + "\r\tn\r\r ".repeat(4)
   before =
-    player.press(each("t", "?", "o", "o\r", "s", "n", "s\r", "n\r\r", "n\r\r\r", to_career[..]))
+    player.press(each("t", "?", "o", "o\r", "s", "n", "s\r", "n\r\r", "n\r\r ", to_career[..]))
   app = copy player.app
   expect player.press("u") == before and player.app == app
 }

@@ -11,7 +11,7 @@ test "a game goes from a briefing, through five rounds, to the career" {
     expect briefing.contains("You write the grants for {player.app.game.charity().title}")
     expect player.press("\r").contains("1 slice tried")
     expect player.press("{right}\tn\r\r").contains("You tried 2 slices.")
-    _ = player.press("\r")
+    _ = player.press(" ")
   }
 
   screen = player.press("")
@@ -46,7 +46,7 @@ test "each charity's briefing mentions second opinions and fits, and so do the k
     expect player.press("\ro")
       .ends_with("? help\nb bookmark u undo o second opinion s send n nothing works q quit")
 
-    _ = player.press("n\r\r\r")
+    _ = player.press("n\r\r ")
   }
 }
 
@@ -93,7 +93,7 @@ test "the game waits while the window is too small" {
 
 test "q and y quit from any screen" {
   var player = browsing()
-  _ = player.press(each("", "?", "t", "n", "n\r", "n\r\r", "n\r\r\r") + "qy")
+  _ = player.press(each("", "?", "t", "n", "n\r", "n\r\r", "n\r\r ") + "qy")
   expect player.session.has_quit()
 }
 
@@ -104,9 +104,9 @@ test "a window of any size can be drawn" (columns: u8, rows: u8) {
   _ = player.press("")
 }
 
-test "p starts a new game from the career screen, and Enter doesn't skip it" {
+test "p starts a new game from the career screen, and neither Enter nor Space skips it" {
   var player = Player.new(App.new(3))
-  expect player.press("\rn\r\r\r".repeat(5) + "\r\r").contains("Your career")
+  expect player.press("\rn\r\r ".repeat(5) + "\r\r  ").contains("Your career")
   Random.below.answer_next(42)
   expect player.press("p").contains("Round 1 of 5 · 0 marks so far")
   expect player.app.game.seed == 42

@@ -7,9 +7,11 @@ fn main() {
     player.press("\r", until: "1 slice tried")
     player.press("\x1b[C\x1b[B\x1b[C", until: "3 slices tried")
     player.press("n\r", until: "of 100 marks")
+    player.press("\r".repeat(50), until: "You tried 3 slices.")
+    player.press("\x1b", until: "of 100 marks")
     player.press("\r", until: "You tried 3 slices.")
     player.press(
-      "\r",
+      " ",
       until: if round < 5 { "Round {round + 1} of 5" } else { "after trying 15 slices." },
     )
   }
