@@ -1,56 +1,105 @@
 // Keys pressed with Alt. These run the real main, since it decides how a terminal's bytes are read.
 import tasks
-import extra/tui { Pane }
+import extra/tui { Frame, Pane }
 import server/scenarios { HostProcess, start_command }
 import ./main
-import ./player { down, escape, right }
+import ./player { down, escape, every_key, places, right }
 
-// The keys arrive together, and then there's a pause. Returns the screen after that.
-fn press(game: HostProcess, keys: Str) -> Text {
-  game.type_text(keys)
-  _ = tasks.sleep(100ms)
-  var pane = Pane.new(80, 24, 0)
-  _ = pane.push(game.terminal_output().bytes)
-  pane.frame(0).text()
-}
+// The running game, and a terminal emulator that has played `played` bytes of its output.
+data Game { process: HostProcess, screen: Pane, played: Size = 0 }
 
-fn alt(key: Str) -> Text { "{escape}{key}" }
+fn start() -> Game {
+  var game = Game {
+    process: start_command("--seed 5", has_terminal: true),
+    screen: Pane.new(80, 24, 0),
+  }
 
-fn start() -> HostProcess {
-  game = start_command("--seed 5", has_terminal: true)
-  expect press(game, "").contains("You write the grants")
+  expect game.press("").contains("You write the grants")
   game
 }
+
+// The keys arrive together, and then there's a pause. Returns the screen after that.
+fn Game.frame_after(edit self, keys: Str) -> Frame {
+  @process.type_text(keys)
+  _ = tasks.sleep(100ms)
+  output = @process.terminal_output()
+  _ = @screen.push(output.bytes[@played..])
+  @played = output.size
+  @screen.frame(0)
+}
+
+fn Game.press(edit self, keys: Str) -> Text { @frame_after(keys).text() }
+
+fn alt(key: Str) -> Text { "{escape}{key}" }
 
 const bookmark_crumley = "\r{down}{right.repeat(3)}b"
 
 test "Alt and a key leaves my claim as it is" with scenarios {
   scenarios.run(main.main, autostart: false, () => {
-    game = start()
-    before = press(game, bookmark_crumley)
+    var game = start()
+    before = game.press(bookmark_crumley)
     expect before.contains("Happier: Crumley")
-    for key in ["b", "c", "u", "1", "s", "q"] { expect press(game, alt(key)) == before }
+    for key in ["b", "c", "u", "1", "s", "q"] { expect game.press(alt(key)) == before }
   })
 }
 
 test "Alt-b stays on the table, but Esc, a pause and b drop the claim" with scenarios {
   scenarios.run(main.main, autostart: false, () => {
-    game = start()
-    people = press(game, "{bookmark_crumley}t")
-    expect people.contains("Crumley: 397 people") and press(game, alt("b")) == people
-    expect press(game, escape).contains("Happier: Crumley")
-    expect press(game, "b").count("(empty)") == 3
+    var game = start()
+    people = game.press("{bookmark_crumley}t")
+    expect people.contains("Crumley: 397 people") and game.press(alt("b")) == people
+    expect game.press(escape).contains("Happier: Crumley")
+    expect game.press("b").count("(empty)") == 3
   })
 }
 
 test "Alt-y doesn't quit, and Alt-Enter doesn't send" with scenarios {
   scenarios.run(main.main, autostart: false, () => {
-    game = start()
-    before = press(game, "\rb")
-    expect press(game, "q").contains("Quit this game?") and press(game, alt("y")) == before
+    var game = start()
+    before = game.press("\rb")
+    expect game.press("q").contains("Quit this game?") and game.press(alt("y")) == before
 
-    question = press(game, "s")
-    expect question.contains("Send the proposal?") and press(game, alt("\r")) == question
-    expect press(game, escape) == before
+    question = game.press("s")
+    expect question.contains("Send the proposal?") and game.press(alt("\r")) == question
+    expect game.press(escape) == before
+  })
+}
+
+// Alt with every key, Ctrl-C included. Some terminals mark an arrow instead of sending Esc first.
+fn alt_keys() -> List<Text> {
+  (every_key + ["\x03", "é"]).map(key => alt(key))
+    + "ABCD".char_list().map(arrow => "\x1b[1;3{arrow}")
+}
+
+test "no key does anything with Alt, on any screen" with scenarios {
+  career = "\rn\r\r ".repeat(5)
+  place = each(places + [career])
+  scenarios.run(main.main, autostart: false, () => {
+    var game = start()
+    before = game.frame_after(place).runs()
+    for key in alt_keys() { expect (key, game.frame_after(key).runs()) == (key, before) }
+  })
+}
+
+test "after q, any key with Alt goes back to the same screen, and does nothing else"
+    with scenarios {
+  place = each(places)
+  scenarios.run(main.main, autostart: false, () => {
+    var game = start()
+    before = game.frame_after(place).runs()
+    for key in alt_keys() {
+      expect game.press("q").contains("Quit this game?")
+      expect (key, game.frame_after(key).runs()) == (key, before)
+    }
+  })
+}
+
+test "Alt-q doesn't quit in a window that's too small" with scenarios {
+  scenarios.run(main.main, autostart: false, () => {
+    var game = start()
+    game.process.resize(79, 24)
+    expect game.press("").contains("Please make this window")
+    _ = game.press(alt("q"))
+    expect game.process.exit_code() is none
   })
 }

@@ -11,7 +11,37 @@ pub const up = "\x1b[A"
 pub const down = "\x1b[B"
 pub const right = "\x1b[C"
 pub const left = "\x1b[D"
+pub const page_down = "\x1b[6~"
 pub const escape = "\x1b"
+const ctrl_c = 3
+
+// Every key but Ctrl-C.
+pub const every_key: List<Text> = List
+    .filled_by(128, code => u8(code))
+    .filter(code => code != ctrl_c)
+    .map(code => "{Char(code)}")
+  + [up, down, left, right, page_down]
+  + ["Z", "H", "F", "2~", "3~", "5~", "15~"].map(ending => "\x1b[{ending}")
+
+// The ways from the briefing to each screen before the career, and to what a screen may hold.
+pub const places: List<Text> = [
+  "",
+  "\r",
+  "\rs",  // a refusal
+  "\r{down}{right.repeat(3)}b",
+  "\rt",
+  "\rt{page_down}{page_down}{up}{up}",  // The table has scrolled past the selected row.
+  "\r?",
+  "\rn",
+  "\rn\r",
+  "\r{down}{right.repeat(3)}bo",
+  "\r{down}{right.repeat(3)}bo\r",
+  "\r{down}{right.repeat(3)}bs",
+  "\r{down}{right.repeat(3)}bs\r",
+  "\r{down}{right.repeat(3)}bs\r\r",
+  "\r{down}{right.repeat(3)}bs\r\r\r",
+  "\rn\r\r ".repeat(4) + "\rn\r\r",  // the last recap
+]
 
 // This game starts at the choir.
 const choir_seed = 1

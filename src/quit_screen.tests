@@ -1,5 +1,5 @@
 import ./app { App }
-import ./player { Player, down, escape, left, right, up }
+import ./player { Player, down, escape, every_key, left, page_down, places, right, up }
 
 // Starts with `--seed 5`, and bookmarks "Happier: Crumley".
 fn with_a_bookmark() -> Player {
@@ -54,37 +54,6 @@ test "the question waits while the window is too small" {
   expect player.press("b").contains("Happier: Crumley")
 }
 
-const page_down = "\x1b[6~"
-const ctrl_c = 3
-
-// Every key but Ctrl-C.
-const keys: List<Text> = List
-    .filled_by(128, code => u8(code))
-    .filter(code => code != ctrl_c)
-    .map(code => "{Char(code)}")
-  + [up, down, left, right, page_down]
-  + ["Z", "H", "F", "2~", "3~", "5~", "15~"].map(ending => "\x1b[{ending}")
-
-// The ways from the briefing to each screen before the career, and to what a screen may hold.
-const places: List<Text> = [
-  "",
-  "\r",
-  "\rs",  // a refusal
-  "\r{down}{right.repeat(3)}b",
-  "\rt",
-  "\rt{page_down}{page_down}{up}{up}",  // The table has scrolled past the selected row.
-  "\r?",
-  "\rn",
-  "\rn\r",
-  "\r{down}{right.repeat(3)}bo",
-  "\r{down}{right.repeat(3)}bo\r",
-  "\r{down}{right.repeat(3)}bs",
-  "\r{down}{right.repeat(3)}bs\r",
-  "\r{down}{right.repeat(3)}bs\r\r",
-  "\r{down}{right.repeat(3)}bs\r\r\r",
-  "\rn\r\r ".repeat(4) + "\rn\r\r",  // the last recap
-]
-
 fn at(place: Str) -> Player {
   var player = Player.new(App.new(5))
   _ = player.press(place)
@@ -93,7 +62,7 @@ fn at(place: Str) -> Player {
 
 test "no one key but Ctrl-C loses a game, on any screen before the career" {
   start = at(each(places))
-  for key in keys {
+  for key in every_key {
     var player = copy start
     _ = player.press(key)
     expect not player.session.has_quit() and player.app.game.seed == 5
@@ -103,7 +72,7 @@ test "no one key but Ctrl-C loses a game, on any screen before the career" {
 test "after q, any key but y goes back to the same screen, and does nothing else" {
   var player = at(each(places))
   (app, screen) = (copy player.app, player.frame_after("").runs())
-  for key in keys.filter(key => key != "y") {
+  for key in every_key.filter(key => key != "y") {
     expect player.press("q").contains("Quit this game?")
     expect player.frame_after(key).runs() == screen
     expect player.app == app and not player.session.has_quit()
