@@ -20,6 +20,7 @@
 14. If I never press u, having an undo key makes no difference to my game.
 15. I'm never told that I can tell a finding from a fluke unless a claim of mine was real, or that my numbers are true if one was luck.
 16. However often I press Enter, I never get past a recap, and looking back at the funder's reply changes nothing.
+17. A key pressed with Alt never moves, bookmarks, asks, sends or quits.
 
 ## Other rules
 - The view of everyone counts as the first slice tried. Passing through a slice with the arrows counts too, since its results are shown.
@@ -40,3 +41,5 @@
 - In a window under 80 by 24, the game waits, and so does the question that q asks. Only quitting works.
 - The question that q asks never shows the seed, which would let me peek and then carry on.
 - Only a small y answers it with yes. A capital Y, Ctrl-Z or a paste goes back, like any other key.
+- A key pressed with Alt leaves even a refusal on the screen, and Ctrl-C with Alt doesn't quit.
+- Two Escs that arrive at once, with nothing else, are Alt-Esc. With any gap between them, they're two Escs.

@@ -28,6 +28,8 @@ Once you've answered, Enter opens the funder's results one at a time, and then t
 
 Nothing is saved, so q asks first. Any key but y goes back to where you were, and y quits and prints the seed with which to play the same rounds again. Ctrl-C anywhere, and q on the career screen or in a window that's too small, quit at once and print nothing.
 
+A key pressed with Alt (Option on a Mac) does nothing, except that it goes back from the question that q asks, even if it's Alt-y. A terminal sends Alt and a key as Esc and then that key, so the game can't tell them from an Esc that's followed within 50 ms by that key, and ignores both. That can happen over a slow connection, or in a script that types ahead.
+
 ## Undoing
 While you're browsing, u takes back your last *move*, which is a key that changed the slice, the measure or the bookmarks. The ▸ returns to the trait that it was on, and a dropped claim to its place in the list. Press u again to go further back, as far as the start of the round. It passes over every other key, and costs no marks. There's no redo.
 
@@ -93,6 +95,7 @@ The proofs are about the game's state. That each key does the right job, and tha
 - What each key does, and what each screen shows. Rounds are played with random keys beside a plain model that counts the people for itself, so every percentage has to have the counts of its own slice and measure. The model also checks which keys u takes back or passes over, the table, the opinion, the signs and costs, the verdicts and the recap's labels and tallies.
 - That q opens its question, that only y quits there, that the screen comes back exactly as it was drawn, and the seed that's printed.
 - That Enter stays on the recap, and that Esc and Enter bring back the funder's reply and the recap exactly as they were drawn.
+- That a key pressed with Alt does nothing. Each is tried on each screen.
 - That no screen gives away the truth or next year early, by its words or its colors, or shows more of the sister charity than you asked about.
 - That next year's people and the sister charity's are new, and that no two rounds have the same people.
 - That a seed deals the rounds that it did before there were opinions, for five seeds.

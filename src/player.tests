@@ -64,6 +64,6 @@ pub fn Player.press(edit self, keys: Str) -> Text {
 
 // The same, but exactly as it's drawn, colors and all.
 pub fn Player.frame_after(edit self, keys: Str) -> Frame {
-  @session.send_keys(keys, uses_alt: false)
+  @session.send_keys(keys, uses_alt: false)  // As if there were a pause after each Esc.
   @session.render((edit provider) => with ui.View = edit provider { view.show(edit @app) })
 }

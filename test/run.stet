@@ -30,6 +30,8 @@ fn main() {
   player.press("\r\x1b[B\x1b[C\x1b[C\x1b[Cb\x1b[D\t\tbo", until: "Get a second opinion?")
   player.press("\r", until: "✗ Not backed up")
   player.press("\x1b", until: "✓ Happier: Crumley")
+  player.press("\x1bb\x1b\x1b[D?", until: "Reading the results")  // Alt-b and Alt-← do nothing.
+  player.press("?", until: "✗ Up early: Brill")
   player.press("b", until: "2 (empty)")
   player.press("u", until: "✗ Up early: Brill")
   player.press("s\r\r\r", until: "55 of 100 marks")
