@@ -1,8 +1,5 @@
 # Notes
 
-## Open questions
-- The ticket for u puts the round back "as if I had never made that move". That clashes with rule 6 if the move showed me a new slice, and with rule 10 if I've asked for an opinion since. Those rules win, as I can't unsee results: the slice stays tried, and the opinion stays spent. So Enter, → and u show "2 slices tried". Should a slice that I take back stop counting instead? I could then look at any number of slices, and have the recap say that I tried one.
-
 ## Rules that must always hold
 1. The truth is fixed before I start browsing, and nothing that I do changes it or next year's data.
 2. No screen gives away the truth or next year's data until my proposal is sent, and then I can't take it back.

@@ -1,5 +1,7 @@
 # Reviews
 
+The ticket in c94ccc9 settled every point below that was left for the owner. It changed the game for the three in the second look, and kept the rest as they were.
+
 ## 2027-01-09, a second look (92c7a07)
 **No bug found.** This looked where the review below didn't.
 
