@@ -1,23 +1,19 @@
 # Notes
 
 ## Rules that must always hold
-1. The truth is fixed before I start browsing, and nothing that I do changes it or next year's data.
-2. No screen gives away the truth or next year's data until my proposal is sent, and then I can't take it back.
+1. The truth is fixed before I start browsing. Nothing that I do, even asking for a second opinion, changes it or anyone's results: this year's, next year's or the sister charity's.
+2. No screen, even a second opinion, gives away the truth or next year's data until my answer is sent, and then I can't take it back.
 3. Every percentage comes with its exact counts, and they count just the people in my slice.
 4. If I say that nothing works, and no effect was planted, I get full marks.
 5. I can bookmark up to three claims, and the funder tests just those, on the fresh year.
 6. The recap counts every slice that I tried, once.
 7. Every game has a round with a real effect and a round of pure luck, where help changes nobody's chances.
-8. If I press q and change my mind, I lose nothing, and nothing has been bookmarked, tried, asked, opened or sent.
-9. I'm never called a Cherry Picker or a Data Torturer unless a claim of mine flopped.
-10. I learn the sister charity's results only for the claims that were bookmarked when I asked for a second opinion, and I can ask only once a round and twice a game.
-11. Asking changes neither the truth nor anyone's results, and shows nothing of next year.
-12. If I never ask, each seed deals the same rounds, and earns the same marks, as before there were opinions.
-13. A move followed by u leaves me on the same slice and measure, with the same bookmarks in the same order.
-14. If I never press u, having an undo key makes no difference to my game.
-15. I'm never told that I can tell a finding from a fluke unless a claim of mine was real, or that my numbers are true if one was luck.
-16. However often I press Enter, I never get past a recap, and looking back at the funder's reply changes nothing.
-17. A key pressed with Alt never moves, bookmarks, asks, sends or quits.
+8. I learn the sister charity's results only for the claims that were bookmarked when I asked for a second opinion, and I can ask only once a round and twice a game.
+9. My title is never untrue of my claims. I'm not called a Cherry Picker or a Data Torturer unless one flopped, told that I can tell a finding from a fluke unless one was real, or told that my numbers are true if one was luck.
+10. A move followed by u leaves me on the same slice and measure, with the same bookmarks in the same order.
+11. If I press q and change my mind, I lose nothing, and nothing has been bookmarked, tried, asked, opened or sent.
+12. However often I press Enter, I never get past a recap, and looking back at the funder's reply changes nothing.
+13. A key pressed with Alt never moves, bookmarks, asks, sends or quits.
 
 ## Other rules
 - The view of everyone counts as the first slice tried. Passing through a slice with the arrows counts too, since its results are shown.
