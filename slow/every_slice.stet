@@ -1,5 +1,6 @@
 // Plays the largest round that there can be, by trying every slice, and then undoes every move. It
 // takes about a minute. Set PROGRAM to the built program's path.
+import ../test/keys { down, escape, right, say_nothing_works, to_recap, up }
 import ../test/terminal_player { Player }
 
 // The keys that go from the nth slice to a new one. Like an odometer, each trait turns once for
@@ -7,7 +8,7 @@ import ../test/terminal_player { Player }
 fn keys_after_slice(number: Int) -> Text {
   var row = 0, rest = number
   while rest % 5 == 0 { (row, rest) = (row + 1, rest / 5) }
-  "\x1b[B".repeat(row) + "\x1b[C" + "\x1b[A".repeat(row)
+  down.repeat(row) + right + up.repeat(row)
 }
 
 fn main() {
@@ -26,12 +27,12 @@ fn main() {
   player.press("", until: "1,600 of 1,600 people")
   player.press("u", until: "Nothing to undo.")
   player.press("cbo\r", until: "Sister charity")
-  player.press("\x1b", until: "15,625 slices tried")
+  player.press(escape, until: "15,625 slices tried")
   player.press(
-    "n\r\r",
+    say_nothing_works + to_recap,
     until: "You tried 15,625 slices. On 3 measures each, that's 46,875 comparisons.",
   )
-  player.press("\x1b", until: "of 100 marks")
+  player.press(escape, until: "of 100 marks")
   player.press("\r", until: "You tried 15,625 slices.")
   player.press("q", until: "Quit this game?")
   player.press("q", until: "You tried 15,625 slices.")

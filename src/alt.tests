@@ -2,8 +2,9 @@
 import tasks
 import extra/tui { Frame, Pane }
 import server/scenarios { HostProcess, start_command }
+import ../test/keys { alt, bookmark_crumley, ctrl_c, deny_every_round, escape }
 import ./main
-import ./player { down, escape, every_key, places, right }
+import ./player { every_key, places }
 
 // The running game, and a terminal emulator that has played `played` bytes of its output.
 data Game { process: HostProcess, screen: Pane, played: Size = 0 }
@@ -29,10 +30,6 @@ fn Game.frame_after(edit self, keys: Str) -> Frame {
 }
 
 fn Game.press(edit self, keys: Str) -> Text { @frame_after(keys).text() }
-
-fn alt(key: Str) -> Text { "{escape}{key}" }
-
-const bookmark_crumley = "\r{down}{right.repeat(3)}b"
 
 test "Alt and a key leaves my claim as it is" with scenarios {
   scenarios.run(main.main, autostart: false, () => {
@@ -67,13 +64,12 @@ test "Alt-y doesn't quit, and Alt-Enter doesn't send" with scenarios {
 
 // Alt with every key, Ctrl-C included. Some terminals mark an arrow instead of sending Esc first.
 fn alt_keys() -> List<Text> {
-  (every_key + ["\x03", "é"]).map(key => alt(key))
+  (every_key + [ctrl_c, "é"]).map(key => alt(key))
     + "ABCD".char_list().map(arrow => "\x1b[1;3{arrow}")
 }
 
 test "no key does anything with Alt, on any screen" with scenarios {
-  career = "\rn\r\r ".repeat(5)
-  place = each(places + [career])
+  place = each(places + [deny_every_round])
   scenarios.run(main.main, autostart: false, () => {
     var game = start()
     before = game.frame_after(place).runs()

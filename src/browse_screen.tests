@@ -1,4 +1,5 @@
-import ./player { browsing, down, left, right, up }
+import ../test/keys { down, left, right, shift_tab, up }
+import ./player { browsing }
 
 test "narrowing to a town compares its people, and drafts a headline" {
   var player = browsing()
@@ -34,7 +35,7 @@ test "Tab and Shift-Tab go round the measures" {
   var player = browsing()
   screen = player.press("{down}{right}\t")
   expect screen.contains("▸ Got a job") and screen.contains("Nothing to boast of")
-  expect player.press("\x1b[Z\x1b[Z").contains("▸ Slept")
+  expect player.press(shift_tab.repeat(2)).contains("▸ Slept")
 }
 
 test "b bookmarks the claim with its counts, and drops it again" {

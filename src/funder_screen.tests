@@ -1,4 +1,5 @@
-import ./player { browsing, browsing_in, down, escape, right }
+import ../test/keys { down, escape, right, say_nothing_works, send, send_and_open }
+import ./player { browsing, browsing_in }
 import ./samples { world_where_ashby_goes_on_to }
 
 const bookmark_ashby_and_brill = "{down}{right}b{right}b"
@@ -19,7 +20,7 @@ test "the stakes are shown before sending, and Esc goes back" {
 
 test "next year's results are opened one at a time, and then marked" {
   var player = browsing()
-  expect player.press("{bookmark_ashby_and_brill}s\r").count("(sealed)") == 2
+  expect player.press("{bookmark_ashby_and_brill}{send}").count("(sealed)") == 2
 
   first = player.press("\r")
   expect first.contains("Next year helped 52% (52/100) no help 31% (31/100) +21 ★★\nHELD")
@@ -44,12 +45,12 @@ test "the funder gives the reason that fits next year's counts" {
   )
 
   var player = browsing_in(world_where_ashby_goes_on_to(helped, others))
-  screen = player.press("{down}{right}bs\r\r")
+  screen = player.press("{down}{right}b{send_and_open(1)}")
   expect screen.contains(reply) and screen.contains("\n{marks} of 100 marks\n")
 }
 
 test "saying that nothing works earns full marks when nothing was planted" {
   var right_about_it = browsing(has_effect: false), wrong_about_it = browsing(has_effect: true)
-  expect right_about_it.press("n\r").contains("it was all luck.\n\n100 of 100 marks")
-  expect wrong_about_it.press("n\r").contains("A pity: it worked.\n\n0 of 100 marks")
+  expect right_about_it.press(say_nothing_works).contains("it was all luck.\n\n100 of 100 marks")
+  expect wrong_about_it.press(say_nothing_works).contains("A pity: it worked.\n\n0 of 100 marks")
 }

@@ -2,6 +2,7 @@
 import sockets { FakeSignals }
 import system { FakeEnv, FakeLog, FakeStdin, FakeStdout }
 import unix { FakeTerminal }
+import ../test/keys { bookmark_crumley, ctrl_c, deny_every_round }
 
 with Env = FakeEnv.new(),
   Log = FakeLog.new(),
@@ -26,21 +27,19 @@ test "q and y quit, and the terminal is put back" {
 test "q and y say how to play the same rounds again" {
   run_as_written()
   Env.arguments = ["--seed", "5"]
-  Stdin.after(1s, "\r\x1b[B\x1b[C\x1b[C\x1b[Cbsq\rqy")
+  Stdin.after(1s, "{bookmark_crumley}sq\rqy")
   expect main() == 0 and Terminal.mode is :normal
   expect printed_afterward() == "To play these rounds again, add --seed 5\n"
 }
 
-const whole_game = "\rn\r\r ".repeat(5)
-
 test "the seed that's printed is that of the game that was given up" {
   run_as_written()
-  (arguments, keys, seed) =
-    each(("", "", 42), ("--seed -3", "", -3), ("--seed 5", "{whole_game}p", 42))
+  (arguments, typed, seed) =
+    each(("", "", 42), ("--seed -3", "", -3), ("--seed 5", "{deny_every_round}p", 42))
 
   Env.arguments = arguments.words().map(word => Text(word))
   if seed == 42 { Random.below.answer_next(42) }
-  Stdin.after(1s, "{keys}qy")
+  Stdin.after(1s, "{typed}qy")
   expect main() == 0
   expect printed_afterward() == "To play these rounds again, add --seed {seed}\n"
 }
@@ -54,7 +53,7 @@ test "q asks first even if it's typed before anything is drawn" {
 test "q on the career screen quits at once, and prints nothing" {
   run_as_written()
   Env.arguments = ["--seed", each("10", "14")]
-  Stdin.after(1s, "{each("", "qn")}{whole_game}q")
+  Stdin.after(1s, "{each("", "qn")}{deny_every_round}q")
   expect main() == 0 and printed_afterward() == ""
 }
 
@@ -69,7 +68,7 @@ test "q in a window that's too small quits at once, and prints nothing" {
 
 test "Ctrl-C quits at once, prints nothing, and isn't a success" {
   run_as_written()
-  Stdin.after(1s, "{each("", "q", "\rt", whole_game)}\x03")
+  Stdin.after(1s, "{each("", "q", "\rt", deny_every_round)}{ctrl_c}")
   expect main() == 130 and printed_afterward() == ""
 }
 

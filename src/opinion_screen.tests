@@ -1,10 +1,10 @@
+import ../test/keys {
+  bookmark_crumley, confirm_and_open, deny_round, down, escape, left, past_recap, right,
+  say_nothing_works, send_and_open, then_brill, to_recap,
+}
 import ./app { App }
-import ./player { Player, browsing, browsing_in, down, escape, left, right }
+import ./player { Player, browsing, browsing_in }
 import ./samples { sample_world, town }
-
-// "Happier: Crumley" and "Up early: Brill", in the first round of `--seed 5`.
-const bookmark_crumley = "\r{down}{right.repeat(3)}b"
-const then_brill = "{left}\t\tb"
 
 fn seed_5_after(keys: Str) -> Player {
   var player = Player.new(App.new(5))
@@ -35,7 +35,7 @@ test "o lists the bookmarks, and going back spends nothing" {
 
   expect player.frame_after(each("", "q\r") + escape).runs() == before
   expect player.press("").contains("2 opinions left")
-  expect player.press("s\r\r\r").contains("\n75 of 100 marks")
+  expect player.press(send_and_open(2)).contains("\n75 of 100 marks")
 }
 
 test "Enter spends an opinion on every bookmark, and Esc goes back to the same slice" {
@@ -57,7 +57,7 @@ test "a flop costs 40 after a warning, and next year is as it would have been" {
   expect stakes.contains("95 marks if it holds\n✓ Backed up, so a flop costs nothing")
   expect stakes.contains("55 marks if it holds\n✗ Not backed up, so a flop costs 40 marks")
 
-  screen = player.press("\r\r\r")
+  screen = player.press(confirm_and_open(2))
   expect screen.contains("Next year helped 45% (87/195) no help 29% (55/190)")
   expect screen.contains("Next year helped 35% (79/226) no help 37% (77/210)")
   expect screen.contains("\n55 of 100 marks (95 for the best claim, less 40 for 1 flop)")
@@ -70,13 +70,14 @@ test "a flop that was backed up costs nothing, and one with too few to say costs
   stakes = player.press("{down}{right}{right}b{right}bo\r{escape}{left}{left}bs")
   expect stakes.contains("? Too few to say, so a flop costs 20 marks")
   expect stakes.contains("\nUnchecked, so a flop costs 20 marks")
-  expect player.press("\r\r\r\r").contains("70 of 100 marks (90 for the best claim, less 20 for 2")
+  expect player.press(confirm_and_open(3))
+    .contains("70 of 100 marks (90 for the best claim, less 20 for 2")
 }
 
 test "the recap lists a claim that was asked about and dropped, which costs nothing" {
   var player = seed_5_after("{bookmark_crumley}{then_brill}o\r{escape}")
-  expect player.press("bs\r\r").contains("\n95 of 100 marks\n")
-  screen = player.press("\r")
+  expect player.press("b{send_and_open(1)}").contains("\n95 of 100 marks\n")
+  screen = player.press(to_recap)
   expect screen.contains(
     "Real ✓ Happier: Crumley\nAsked about, but not sent:\nwould have flopped ✗ Up early: Brill\n"
   )
@@ -93,7 +94,7 @@ test "a later bookmark is unchecked, and one that's dropped gets its sign back" 
 
   expect not player.press("{escape}1b").contains("✓")
   expect player.press("b").contains("2 +19 ★★★ 55% (115/210) v 36% (67/187) ✓ Happier: Crumley")
-  expect player.press("s\r\r\r").contains("\n75 of 100 marks")
+  expect player.press(send_and_open(2)).contains("\n75 of 100 marks")
 }
 
 test "each sign has its words, and shows on its bookmark" {
@@ -129,15 +130,17 @@ test "the sister charity has 1,600 people" {
 
 test "saying that nothing works sends none of the claims that were asked about" {
   var player = Player.new(App.new(14))
-  expect player.press("{bookmark_two_flukes}o\r{escape}n\r").contains("\n100 of 100 marks\n")
-  screen = player.press("\r")
+  expect player.press("{bookmark_two_flukes}o\r{escape}{say_nothing_works}")
+    .contains("\n100 of 100 marks\n")
+  screen = player.press(to_recap)
   expect screen.contains("would have flopped ✗ Saved up: Everyone\n")
   expect screen.contains("would have held ✗ Got a job: 65+, No pet\n")
 }
 
 test "two opinions last a game, and a new game has two again" {
   var player = Player.new(App.new(14))
-  expect player.press("{bookmark_two_flukes}o\r{escape}n\r\r ").contains("1 opinion left")
+  expect player.press("{bookmark_two_flukes}o\r{escape}{say_nothing_works}{past_recap}")
+    .contains("1 opinion left")
 
   opinion = player.press("{bookmark_everyone}o\r")
   expect opinion.contains("The sister charity's opinion") and opinion.contains("0 opinions left")
@@ -145,10 +148,11 @@ test "two opinions last a game, and a new game has two again" {
   expect player.press("o") == opinion
 
   none_left = "You have no second opinions left"
-  expect player.press("{escape}n\r\r \ro").contains(none_left)
+  expect player.press("{escape}{say_nothing_works}{past_recap}\ro").contains(none_left)
   screen = player.press("{left}b\tb\tbo")
   expect screen.contains(none_left) and screen.count("(empty)") < 3
 
-  expect player.press("n\r\r " + "\rn\r\r ".repeat(2)).contains("opinion in rounds 1 and 2.")
+  expect player.press("{say_nothing_works}{past_recap}{deny_round.repeat(2)}")
+    .contains("opinion in rounds 1 and 2.")
   expect player.press("p").contains("2 opinions left")
 }

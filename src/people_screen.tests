@@ -1,4 +1,5 @@
-import ./player { browsing, down, escape, left, right }
+import ../test/keys { down, escape, left, right }
+import ./player { browsing }
 
 test "the table shows the traits, help and results of each person in the slice" {
   var player = browsing()

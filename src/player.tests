@@ -1,46 +1,41 @@
 // Types into the view, with no terminal, and reads the screen.
 import extra/term_ui as ui
 import extra/tui { Frame }
+import ../test/keys {
+  bookmark_crumley, ctrl_c, deny_round, down, left, page_down, right, say_nothing_works, send,
+  send_and_open, shift_tab, to_recap, up,
+}
 import ./app { App }
 import ./game { game_in }
 import ./samples { sample_world }
 import ./view
 import ./world { World }
 
-pub const up = "\x1b[A"
-pub const down = "\x1b[B"
-pub const right = "\x1b[C"
-pub const left = "\x1b[D"
-pub const page_down = "\x1b[6~"
-pub const escape = "\x1b"
-const ctrl_c = 3
-
 // Every key but Ctrl-C.
 pub const every_key: List<Text> = List
-    .filled_by(128, code => u8(code))
-    .filter(code => code != ctrl_c)
-    .map(code => "{Char(code)}")
-  + [up, down, left, right, page_down]
-  + ["Z", "H", "F", "2~", "3~", "5~", "15~"].map(ending => "\x1b[{ending}")
+    .filled_by(128, code => "{Char(u8(code))}")
+    .filter(key => key != ctrl_c)
+  + [up, down, left, right, page_down, shift_tab]
+  + ["H", "F", "2~", "3~", "5~", "15~"].map(ending => "\x1b[{ending}")
 
 // The ways from the briefing to each screen before the career, and to what a screen may hold.
 pub const places: List<Text> = [
   "",
   "\r",
   "\rs",  // a refusal
-  "\r{down}{right.repeat(3)}b",
+  bookmark_crumley,
   "\rt",
   "\rt{page_down}{page_down}{up}{up}",  // The table has scrolled past the selected row.
   "\r?",
   "\rn",
-  "\rn\r",
-  "\r{down}{right.repeat(3)}bo",
-  "\r{down}{right.repeat(3)}bo\r",
-  "\r{down}{right.repeat(3)}bs",
-  "\r{down}{right.repeat(3)}bs\r",
-  "\r{down}{right.repeat(3)}bs\r\r",
-  "\r{down}{right.repeat(3)}bs\r\r\r",
-  "\rn\r\r ".repeat(4) + "\rn\r\r",  // the last recap
+  "\r{say_nothing_works}",
+  "{bookmark_crumley}o",
+  "{bookmark_crumley}o\r",
+  "{bookmark_crumley}s",
+  "{bookmark_crumley}{send}",
+  "{bookmark_crumley}{send_and_open(1)}",
+  "{bookmark_crumley}{send_and_open(1)}{to_recap}",
+  deny_round.repeat(4) + "\r{say_nothing_works}{to_recap}",  // the last recap
 ]
 
 // This game starts at the choir.

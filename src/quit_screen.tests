@@ -1,10 +1,11 @@
+import ../test/keys { bookmark_crumley, down, escape, left, page_down, right, up }
 import ./app { App }
-import ./player { Player, down, escape, every_key, left, page_down, places, right, up }
+import ./player { Player, every_key, places }
 
 // Starts with `--seed 5`, and bookmarks "Happier: Crumley".
 fn with_a_bookmark() -> Player {
   var player = Player.new(App.new(5))
-  screen = player.press("\r{down}{right.repeat(3)}b")
+  screen = player.press(bookmark_crumley)
   expect screen.contains("4 slices tried")
   expect screen.contains("55% (115/210) v 36% (67/187) Happier: Crumley")
   player

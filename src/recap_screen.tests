@@ -1,7 +1,11 @@
-import ./player { Player, browsing, browsing_in, down, escape, left, right, up }
+import ../test/keys {
+  bookmark_crumley, deny_round, down, escape, past_recap, right, say_nothing_works, send_and_open,
+  then_brill, to_recap, up,
+}
+import ./player { Player, browsing, browsing_in }
 import ./samples { world_where_ashby_goes_on_to, world_with_dog_owner }
 
-const claim_ashby_and_brill = "{down}{right}b{right}bs\r\r\r\r"
+const claim_ashby_and_brill = "{down}{right}b{right}b{send_and_open(2)}{to_recap}"
 
 test "the recap names the real effect, and says which claims had it" {
   var player = browsing(has_effect: true)
@@ -32,14 +36,14 @@ test "a claim that held by luck is called that" {
 
 test "a claim about more people than the effect reaches is partly real" {
   var player = browsing(has_effect: true)
-  screen = player.press("bs\r\r\r")
+  screen = player.press("b{send_and_open(1)}{to_recap}")
   expect screen.contains("You never tried that slice")
     and screen.contains("Partly real Braver: Everyone")
 }
 
 test "a true claim that next year let down is real, but flopped" {
   var player = browsing_in(world_where_ashby_goes_on_to((30, 100), (30, 100)))
-  screen = player.press("b{down}{right}b{up}{right}bs\r\r\r\r\r")
+  screen = player.press("b{down}{right}b{up}{right}b{send_and_open(3)}{to_recap}")
   expect screen.contains(
     "Partly real Braver: Everyone\n"
       + "Real, but flopped Braver: Ashby\n"
@@ -73,7 +77,7 @@ test "marks that don't fit are counted" {
 // Starts with `--seed 5`, sends "Happier: Crumley" and "Up early: Brill", and holds Enter.
 fn after_holding_enter() -> Player {
   var player = Player.new(App.new(5))
-  _ = player.press("\r{down}{right.repeat(3)}b{left}\t\tbs" + "\r".repeat(50))
+  _ = player.press("{bookmark_crumley}{then_brill}s" + "\r".repeat(50))
   player
 }
 
@@ -105,12 +109,12 @@ test "Esc looks back at the funder's reply as often as I like, and the round is 
 
 test "the last recap looks back at the reply to my letter, and Space leads to the career" {
   var player = Player.new(App.new(14))
-  screen = player.press("\rn\r\r ".repeat(4) + "\rn\r\r")
+  screen = player.press(deny_round.repeat(4) + "\r{say_nothing_works}{to_recap}")
   expect screen.contains("Round 5 of 5") and screen.contains("What was really going on")
   expect player.press("\r") == screen
   expect player.press(escape).contains("The funder has your letter framed.")
 
-  career = player.press("\r ")
+  career = player.press(past_recap)
   expect career.contains("\n400 of 500 marks") and career.contains("★ Professional Skeptic\n")
   expect player.press("   ") == career
 }

@@ -1,10 +1,11 @@
 // Plays a round beside a plain model, which follows the keys and counts the people for itself. Each
 // screen has to show the model's counts, beside the right slice and measure, and no others.
 import random
+import ../test/keys { down, escape, left, right, say_nothing_works, shift_tab, to_recap, up }
 import ./charity { Charity }
 import ./comparison { Comparison, Rate }
 import ./people { Person, Trait }
-import ./player { Player, browsing_in, down, escape, left, right, up }
+import ./player { Player, browsing_in }
 import ./slices { Slice }
 import ./wording
 import ./world { World }
@@ -15,7 +16,7 @@ table Move     | key: Str {
   level_back   | left
   level_on     | right
   measure_on   | "\t"
-  measure_back | "\x1b[Z"
+  measure_back | shift_tab
   clear        | "c"
   bookmark     | "b"
   space        | " "
@@ -398,14 +399,14 @@ fn Model.expect_recap(self, screen: Str, sent: [Pick]) {
 fn answer(edit player: Player, model: Model, sent: [Pick]) {
   if sent.is_empty() {
     marks = if model.world.truth.effect is none { 100 } else { 0 }
-    expect player.press("n\r").contains("\n{marks} of 100 marks")
+    expect player.press(say_nothing_works).contains("\n{marks} of 100 marks")
   } else {
     model.expect_stakes(player.press("s"))
     for opened in 0..=model.bookmarks.size { model.expect_verdicts(player.press("\r"), opened) }
   }
 
   reply = player.frame_after("").runs()
-  model.expect_recap(player.press("\r"), sent)
+  model.expect_recap(player.press(to_recap), sent)
 
   // Enter stays on the recap, and Esc looks back at the funder's reply, as it was left.
   recap = player.frame_after("").runs()

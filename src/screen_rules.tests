@@ -1,11 +1,12 @@
 // The rules in NOTES.md, checked on whatever the screen shows while keys are pressed at random.
+import ../test/keys { down, escape, left, right, say_nothing_works, to_recap, up }
 import ./app { App }
-import ./player { Player, browsing, browsing_in, down, escape, left, right, up }
+import ./player { Player, browsing, browsing_in }
 import ./samples { in_town, sample_world }
 import ./world { Truth, World }
 
 // Bookmarks and Enter come up more often, so that a short run reaches the funder.
-const keys: List<Text> = [up, down, left, right, right, escape]
+const random_keys: List<Text> = [up, down, left, right, right, escape]
   + "\tbbbct?123uoossnq\r\r\r\r  ".char_list().map(key => "{key}")
 
 type Presses = List<u8> where it.size <= 60
@@ -32,7 +33,9 @@ test "every percentage has its counts, whatever is pressed" (
   var player = Player.new(App.new(seed))
   player.session.resize((80 + Int(extra_columns), 24))
   expect_exact_counts(player.press("\r"))
-  for press in presses { expect_exact_counts(player.press(keys[press % keys.size])) }
+  for press in presses {
+    expect_exact_counts(player.press(random_keys[press % random_keys.size]))
+  }
 }
 
 test "every percentage has its counts, from a full proposal to the recap" {
@@ -64,7 +67,7 @@ fn expect_no_hints(pressed: [Text]) {
 }
 
 test "until the answer is sent, no screen depends on the truth or on next year" (presses: Presses) {
-  expect_no_hints(presses.map(press => keys[press % keys.size]))
+  expect_no_hints(presses.map(press => random_keys[press % random_keys.size]))
 }
 
 test "no screen hints at the truth, in the slice that has the effect or beside it" {
@@ -84,27 +87,31 @@ fn expect_no_more_of_sister(start: Str, pressed: [Text]) {
 }
 
 test "no screen depends on the sister charity's people until I ask" (presses: Presses) {
-  pressed = presses.map(press => keys[press % keys.size])
+  pressed = presses.map(press => random_keys[press % random_keys.size])
   expect_no_more_of_sister("bo", [Text(escape)] + pressed.filter(key => key != "o"))
 }
 
 test "once I've asked, no screen depends on those whom I didn't ask about" (presses: Presses) {
   ask_about_brill = "{down}{right}{right}bo\r{escape}"
-  expect_no_more_of_sister(ask_about_brill, presses.map(press => keys[press % keys.size]))
+  expect_no_more_of_sister(
+    ask_about_brill,
+    presses.map(press => random_keys[press % random_keys.size]),
+  )
 }
 
 test "the recap counts the different slices that were on the screen" (seed: u8, presses: Presses) {
   var player = Player.new(App.new(seed)), seen = Set<List<Text>>()
   seen.add(chosen_levels(player.press("\r")))
   for press in presses {
-    key = keys[press % keys.size]
+    key = random_keys[press % random_keys.size]
     if key == "\r" { continue }  // It could send an answer.
     screen = player.press(key)
     if screen.contains("Who counts?") { seen.add(chosen_levels(screen)) }
   }
 
   // One Esc may only close the question that q asks.
-  expect player.press("{escape}{escape}n\r\r").contains("You tried {seen.size} slice")
+  expect player.press("{escape}{escape}{say_nothing_works}{to_recap}")
+    .contains("You tried {seen.size} slice")
 }
 
 // The names that are in square brackets.

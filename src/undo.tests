@@ -1,6 +1,10 @@
 // Taking back moves with u, in the first round of `--seed 5`.
+import ../test/keys {
+  bookmark_crumley, down, escape, past_recap, right, say_nothing_works, send, send_and_open,
+  then_brill, to_recap,
+}
 import ./app { App }
-import ./player { Player, down, escape, left, right }
+import ./player { Player }
 
 const crumley = "+19 ★★★ 55% (115/210) v 36% (67/187) Happier: Crumley"
 const brill = "+11 ★ 45% (89/197) v 34% (62/183) Up early: Brill"
@@ -8,7 +12,7 @@ const brill = "+11 ★ 45% (89/197) v 34% (62/183) Up early: Brill"
 // This leaves the player on Brill and Up early.
 fn with_two_claims() -> Player {
   var player = Player.new(App.new(5))
-  expect player.press("\r{down}{right.repeat(3)}b{left}\t\tb").contains("1 {crumley}\n▸ 2 {brill}")
+  expect player.press(bookmark_crumley + then_brill).contains("1 {crumley}\n▸ 2 {brill}")
   player
 }
 
@@ -33,7 +37,7 @@ test "u puts a dropped claim back in its old place" {
   screen = player.press("u")
   expect is_on(screen, "Crumley", "Happier") and screen.contains("▸ 1 {crumley}\n2 {brill}")
   expect is_on(player.press("u"), "Brill", "Up early")
-  expect player.press("s\r\r\r").contains("\n75 of 100 marks")
+  expect player.press(send_and_open(2)).contains("\n75 of 100 marks")
 }
 
 test "each u takes back one more move" {
@@ -80,17 +84,19 @@ test "u takes nothing back from a question, or from the last round" {
   expect player.press("su").contains("Send the proposal?")
   expect player.press("{escape}qu").contains("1 {crumley}\n▸ 2 {brill}")
   expect player.press("u").contains("1 {crumley}\n2 (empty)")
-  expect player.press("s\r\r").contains("\n95 of 100 marks")
+  expect player.press(send_and_open(1)).contains("\n95 of 100 marks")
 
-  screen = player.press("\r \ru")
+  screen = player.press("{past_recap}\ru")
   expect screen.contains("Round 2 of 5") and screen.contains("\nNothing to undo.\n")
 }
 
 test "u does nothing on the other screens" {
   var player = with_two_claims()
-  to_career = "n\r\r " + "\r\tn\r\r ".repeat(4)
-  before =
-    player.press(each("t", "?", "o", "o\r", "s", "n", "s\r", "n\r\r", "n\r\r ", to_career[..]))
+  recap = say_nothing_works + to_recap
+  briefing = say_nothing_works + past_recap
+  career = briefing + "\r\t{say_nothing_works}{past_recap}".repeat(4)
+  screens: List<Text> = ["t", "?", "o", "o\r", "s", "n", send, recap, briefing, career]
+  before = player.press(each(screens))
   app = copy player.app
   expect player.press("u") == before and player.app == app
 }
@@ -101,7 +107,7 @@ test "a dropped claim comes back with its sign" {
   expect signed.contains("✓ Happier: Crumley") and signed.contains("✗ Up early: Brill")
   expect player.press("b").contains("2 (empty)")
   expect player.press("u") == signed
-  expect player.press("s\r\r\r").contains("\n55 of 100 marks")
+  expect player.press(send_and_open(2)).contains("\n55 of 100 marks")
 }
 
 test "u goes back however many moves there are" {
@@ -127,7 +133,7 @@ test "going back to before an opinion neither refunds it nor loses it" {
   expect screen.count("(empty)") == 3 and screen.contains("1 opinion left")
   expect player.press("o") == opinion
   expect player.press("{escape}{right}{right}\t\tb").contains("✗ Up early: Brill")
-  expect player.press("s\r\r\r").contains("would have held ✓ Happier: Crumley")
+  expect player.press(send_and_open(1) + to_recap).contains("would have held ✓ Happier: Crumley")
 }
 
 test "every key has its hint, even beside the longest" {

@@ -1,5 +1,8 @@
+import ../test/keys {
+  deny_every_round, down, escape, past_recap, right, say_nothing_works, send_and_open, to_recap,
+}
 import ./people { Person }
-import ./player { Player, browsing, browsing_in, down, escape, right }
+import ./player { Player, browsing, browsing_in }
 import ./slices { Slice }
 import ./world { Effect, Truth, World }
 
@@ -10,7 +13,7 @@ test "a game goes from a briefing, through five rounds, to the career" {
     expect briefing.contains("Round {number} of 5")
     expect briefing.contains("You write the grants for {player.app.game.charity().title}")
     expect player.press("\r").contains("1 slice tried")
-    expect player.press("{right}\tn\r\r").contains("You tried 2 slices.")
+    expect player.press("{right}\t{say_nothing_works}{to_recap}").contains("You tried 2 slices.")
     _ = player.press(" ")
   }
 
@@ -46,7 +49,7 @@ test "each charity's briefing mentions second opinions and fits, and so do the k
     expect player.press("\ro")
       .ends_with("? help\nb bookmark u undo o second opinion s send n nothing works q quit")
 
-    _ = player.press("n\r\r ")
+    _ = player.press(say_nothing_works + past_recap)
   }
 }
 
@@ -72,8 +75,8 @@ test "the screens fit with three long claims asked about, and three others sent"
     ("o", "if it's not backed up."),
     ("\r", "whether it holds."),
     ("{escape}s", "is paid for."),
-    ("{escape}{on_each_measure}{right}{on_each_measure}s\r\r\r\r", "100 of 100 marks"),
-    ("\r", "★●★"),
+    ("{escape}{on_each_measure}{right}{on_each_measure}{send_and_open(3)}", "100 of 100 marks"),
+    (to_recap, "★●★"),
   ] {
     screen = player.press(keys)
     expect screen.replace("\n", " ").contains(last_words) and screen.ends_with("q quit")
@@ -86,27 +89,30 @@ test "the screens fit with three long claims asked about, and three others sent"
 test "the game waits while the window is too small" {
   var player = browsing()
   player.session.resize(each((79, 24), (80, 23)))
-  expect player.press("{right}n\r").starts_with("Please make this window at least 80 by 24")
+  expect player.press("{right}{say_nothing_works}")
+    .starts_with("Please make this window at least 80 by 24")
   player.session.resize((80, 24))
   expect player.press("").contains("1 slice tried")
 }
 
 test "q and y quit from any screen" {
   var player = browsing()
-  _ = player.press(each("", "?", "t", "n", "n\r", "n\r\r", "n\r\r ") + "qy")
+  (recap, briefing) = (say_nothing_works + to_recap, say_nothing_works + past_recap)
+  screens: List<Text> = ["", "?", "t", "n", say_nothing_works, recap, briefing]
+  _ = player.press(each(screens) + "qy")
   expect player.session.has_quit()
 }
 
 test "a window of any size can be drawn" (columns: u8, rows: u8) {
   var player = browsing()
-  _ = player.press("bs\r\r\r")
+  _ = player.press("b{send_and_open(1)}{to_recap}")
   player.session.resize((Int(columns), Int(rows)))
   _ = player.press("")
 }
 
 test "p starts a new game from the career screen, and neither Enter nor Space skips it" {
   var player = Player.new(App.new(3))
-  expect player.press("\rn\r\r ".repeat(5) + "\r\r  ").contains("Your career")
+  expect player.press(deny_every_round + "\r\r  ").contains("Your career")
   Random.below.answer_next(42)
   expect player.press("p").contains("Round 1 of 5 · 0 marks so far")
   expect player.app.game.seed == 42

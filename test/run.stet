@@ -1,14 +1,17 @@
 // Plays a whole game in the built program, gives up another, and asks and undoes in a third.
+import ./keys {
+  alt, bookmark_crumley, down, escape, left, right, say_nothing_works, send_and_open, then_brill,
+}
 import ./terminal_player { Player }
 
 fn main() {
   var player = Player.start()
   for round in 1..=5 {
     player.press("\r", until: "1 slice tried")
-    player.press("\x1b[C\x1b[B\x1b[C", until: "3 slices tried")
-    player.press("n\r", until: "of 100 marks")
+    player.press("{right}{down}{right}", until: "3 slices tried")
+    player.press(say_nothing_works, until: "of 100 marks")
     player.press("\r".repeat(50), until: "You tried 3 slices.")
-    player.press("\x1b", until: "of 100 marks")
+    player.press(escape, until: "of 100 marks")
     player.press("\r", until: "You tried 3 slices.")
     player.press(
       " ",
@@ -27,13 +30,13 @@ fn main() {
   }
 
   player = Player.start(seed: 5)
-  player.press("\r\x1b[B\x1b[C\x1b[C\x1b[Cb\x1b[D\t\tbo", until: "Get a second opinion?")
+  player.press("{bookmark_crumley}{then_brill}o", until: "Get a second opinion?")
   player.press("\r", until: "✗ Not backed up")
-  player.press("\x1b", until: "✓ Happier: Crumley")
-  player.press("\x1bb\x1b\x1b[D?", until: "Reading the results")  // Alt-b and Alt-← do nothing.
+  player.press(escape, until: "✓ Happier: Crumley")
+  player.press("{alt("b")}{alt(left)}?", until: "Reading the results")  // Alt does nothing.
   player.press("?", until: "✗ Up early: Brill")
   player.press("b", until: "2 (empty)")
   player.press("u", until: "✗ Up early: Brill")
-  player.press("s\r\r\r", until: "55 of 100 marks")
+  player.press(send_and_open(2), until: "55 of 100 marks")
   _ = player.quit("qy")
 }

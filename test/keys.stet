@@ -1,0 +1,36 @@
+// Keys, and the runs of keys that many tests press. The tests in src/ use these, and so do the
+// scripts that run the built program.
+
+pub const up = "\x1b[A"
+pub const down = "\x1b[B"
+pub const right = "\x1b[C"
+pub const left = "\x1b[D"
+pub const page_down = "\x1b[6~"
+pub const shift_tab = "\x1b[Z"
+pub const escape = "\x1b"
+pub const ctrl_c = "\x03"
+
+pub fn alt(key: Str) -> Text { "{escape}{key}" }
+
+// From the first briefing of `--seed 5`, these bookmark "Happier: Crumley", and then also
+// "Up early: Brill".
+pub const bookmark_crumley = "\r{down}{right.repeat(3)}b"
+pub const then_brill = "{left}\t\tb"
+
+// From the browsing screen to the funder's reply, with next year still sealed.
+pub const send = "s\r"
+
+// From the browsing screen to the marks, at the end of the funder's reply.
+pub const say_nothing_works = "n\r"
+pub fn send_and_open(claims: Size) -> Text { "s{confirm_and_open(claims)}" }
+
+// The same, from "Send the proposal?".
+pub fn confirm_and_open(claims: Size) -> Text { "\r" + "\r".repeat(claims) }
+
+// From the marks to the recap, or on past it to the next briefing or the career.
+pub const to_recap = "\r"
+pub const past_recap = "{to_recap} "
+
+// These say that nothing works, from one briefing to the next, or from the first to the career.
+pub const deny_round = "\r{say_nothing_works}{past_recap}"
+pub const deny_every_round = deny_round.repeat(5)
