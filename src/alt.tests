@@ -7,20 +7,20 @@ import ./main
 import ./player { every_key, places }
 
 // The running game, and a terminal emulator that has played `played` bytes of its output.
-data Game { process: HostProcess, screen: Pane, played: Size = 0 }
+data TerminalPlayer { process: HostProcess, screen: Pane, played: Size = 0 }
 
-fn start() -> Game {
-  var game = Game {
+fn start() -> TerminalPlayer {
+  var player = TerminalPlayer {
     process: start_command("--seed 5", has_terminal: true),
     screen: Pane.new(80, 24, 0),
   }
 
-  expect game.press("").contains("You write the grants")
-  game
+  expect player.press("").contains("You write the grants")
+  player
 }
 
 // The keys arrive together, and then there's a pause. Returns the screen after that.
-fn Game.frame_after(edit self, keys: Str) -> Frame {
+fn TerminalPlayer.frame_after(edit self, keys: Str) -> Frame {
   @process.type_text(keys)
   _ = tasks.sleep(100ms)
   output = @process.terminal_output()
@@ -29,36 +29,36 @@ fn Game.frame_after(edit self, keys: Str) -> Frame {
   @screen.frame(0)
 }
 
-fn Game.press(edit self, keys: Str) -> Text { @frame_after(keys).text() }
+fn TerminalPlayer.press(edit self, keys: Str) -> Text { @frame_after(keys).text() }
 
 test "Alt and a key leaves my claim as it is" with scenarios {
   scenarios.run(main.main, autostart: false, () => {
-    var game = start()
-    before = game.press(bookmark_crumley)
+    var player = start()
+    before = player.press(bookmark_crumley)
     expect before.contains("Happier: Crumley")
-    for key in ["b", "c", "u", "1", "s", "q"] { expect game.press(alt(key)) == before }
+    for key in ["b", "c", "u", "1", "s", "q"] { expect player.press(alt(key)) == before }
   })
 }
 
 test "Alt-b stays on the table, but Esc, a pause and b drop the claim" with scenarios {
   scenarios.run(main.main, autostart: false, () => {
-    var game = start()
-    people = game.press("{bookmark_crumley}t")
-    expect people.contains("Crumley: 397 people") and game.press(alt("b")) == people
-    expect game.press(escape).contains("Happier: Crumley")
-    expect game.press("b").count("(empty)") == 3
+    var player = start()
+    people = player.press("{bookmark_crumley}t")
+    expect people.contains("Crumley: 397 people") and player.press(alt("b")) == people
+    expect player.press(escape).contains("Happier: Crumley")
+    expect player.press("b").count("(empty)") == 3
   })
 }
 
 test "Alt-y doesn't quit, and Alt-Enter doesn't send" with scenarios {
   scenarios.run(main.main, autostart: false, () => {
-    var game = start()
-    before = game.press("\rb")
-    expect game.press("q").contains("Quit this game?") and game.press(alt("y")) == before
+    var player = start()
+    before = player.press("\rb")
+    expect player.press("q").contains("Quit this game?") and player.press(alt("y")) == before
 
-    question = game.press("s")
-    expect question.contains("Send the proposal?") and game.press(alt("\r")) == question
-    expect game.press(escape) == before
+    question = player.press("s")
+    expect question.contains("Send the proposal?") and player.press(alt("\r")) == question
+    expect player.press(escape) == before
   })
 }
 
@@ -71,9 +71,11 @@ fn alt_keys() -> List<Text> {
 test "no key does anything with Alt, on any screen" with scenarios {
   place = each(places + [deny_every_round])
   scenarios.run(main.main, autostart: false, () => {
-    var game = start()
-    before = game.frame_after(place).runs()
-    for key in alt_keys() { expect (key, game.frame_after(key).runs()) == (key, before) }
+    var player = start()
+    before = player.frame_after(place).runs()
+    for key in alt_keys() {
+      expect (key, player.frame_after(key).runs()) == (key, before)
+    }
   })
 }
 
@@ -81,21 +83,21 @@ test "after q, any key with Alt goes back to the same screen, and does nothing e
     with scenarios {
   place = each(places)
   scenarios.run(main.main, autostart: false, () => {
-    var game = start()
-    before = game.frame_after(place).runs()
+    var player = start()
+    before = player.frame_after(place).runs()
     for key in alt_keys() {
-      expect game.press("q").contains("Quit this game?")
-      expect (key, game.frame_after(key).runs()) == (key, before)
+      expect player.press("q").contains("Quit this game?")
+      expect (key, player.frame_after(key).runs()) == (key, before)
     }
   })
 }
 
 test "Alt-q doesn't quit in a window that's too small" with scenarios {
   scenarios.run(main.main, autostart: false, () => {
-    var game = start()
-    game.process.resize(79, 24)
-    expect game.press("").contains("Please make this window")
-    _ = game.press(alt("q"))
-    expect game.process.exit_code() is none
+    var player = start()
+    player.process.resize(79, 24)
+    expect player.press("").contains("Please make this window")
+    _ = player.press(alt("q"))
+    expect player.process.exit_code() is none
   })
 }

@@ -3,14 +3,8 @@ import ../test/keys {
   say_nothing_works, send_and_open, then_brill, to_recap,
 }
 import ./app { App }
-import ./player { Player, browsing, browsing_in }
+import ./player { Player, browsing, browsing_in, seed_5_after }
 import ./samples { sample_world, town }
-
-fn seed_5_after(keys: Str) -> Player {
-  var player = Player.new(App.new(5))
-  _ = player.press(keys)
-  player
-}
 
 const crumley_opinion = """
   Happier: Crumley

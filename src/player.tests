@@ -2,8 +2,8 @@
 import extra/term_ui as ui
 import extra/tui { Frame }
 import ../test/keys {
-  bookmark_crumley, ctrl_c, deny_round, down, left, page_down, right, say_nothing_works, send,
-  send_and_open, shift_tab, to_recap, up,
+  bookmark_crumley, ctrl_c, deny_round, down, escape, left, page_down, right, say_nothing_works,
+  send, send_and_open, shift_tab, to_recap, up,
 }
 import ./app { App }
 import ./game { game_in }
@@ -17,6 +17,14 @@ pub const every_key: List<Text> = List
     .filter(key => key != ctrl_c)
   + [up, down, left, right, page_down, shift_tab]
   + ["H", "F", "2~", "3~", "5~", "15~"].map(ending => "\x1b[{ending}")
+
+// The keys to press at random. Bookmarks and Enter come up more often, so that a short run reaches
+// the funder.
+pub const game_keys: List<Text> = [up, down, left, right, right, page_down, escape]
+  + "\tbbbct?123uoossnq\r\r\r\r\r  ".char_list().map(key => "{key}")
+
+// Turns a generated number into one of these keys.
+pub fn pick_key(number: u8, choices: [Text] = game_keys) -> Text { choices[number % choices.size] }
 
 // The ways from the briefing to each screen before the career, and to what a screen may hold.
 pub const places: List<Text> = [
@@ -44,6 +52,13 @@ const choir_seed = 1
 pub data Player { app: App, session: ui.Session }
 
 pub fn Player.new(take app: App) -> Player { Player { app, session: ui.Session.new((80, 24)) } }
+
+// Starts `--seed 5`, and presses these keys.
+pub fn seed_5_after(keys: Str) -> Player {
+  var player = Player.new(App.new(5))
+  _ = player.press(keys)
+  player
+}
 
 // Starts on the browsing screen of the hand-made world.
 pub fn browsing(has_effect: Bool = true) -> Player { browsing_in(sample_world(has_effect)) }

@@ -1,18 +1,11 @@
-import ../test/keys { bookmark_crumley, down, escape, left, page_down, right, up }
+import ../test/keys { bookmark_crumley, escape }
 import ./app { App }
-import ./player { Player, every_key, places }
-
-// Starts with `--seed 5`, and bookmarks "Happier: Crumley".
-fn with_a_bookmark() -> Player {
-  var player = Player.new(App.new(5))
-  screen = player.press(bookmark_crumley)
-  expect screen.contains("4 slices tried")
-  expect screen.contains("55% (115/210) v 36% (67/187) Happier: Crumley")
-  player
-}
+import ./player { Player, every_key, game_keys, pick_key, places, seed_5_after }
 
 test "a slip onto q asks first, and another key goes back to the bookmark" {
-  var player = with_a_bookmark()
+  var player = seed_5_after(bookmark_crumley)
+  expect player.press("").contains("4 slices tried")
+  expect player.press("").contains("55% (115/210) v 36% (67/187) Happier: Crumley")
   before = player.frame_after("")
   question = player.press("q")
   expect not player.session.has_quit()
@@ -22,13 +15,13 @@ test "a slip onto q asks first, and another key goes back to the bookmark" {
 }
 
 test "the Enter that answers the question doesn't send the proposal too" {
-  var player = with_a_bookmark()
+  var player = seed_5_after(bookmark_crumley)
   expect player.press("sq\r").contains("Send the proposal?")
   expect player.app.game.round.report is none and not player.session.has_quit()
 }
 
 test "the question fills the window, and says what the keys do" {
-  var player = at(each(places))
+  var player = seed_5_after(each(places))
   player.session.resize(each((80, 24), (150, 50)))
   lines = player.press("q").lines().map(line => Text(line.replace("─", "").trim()))
   expect lines.filter(line => not line.is_empty()) == [
@@ -40,13 +33,13 @@ test "the question fills the window, and says what the keys do" {
 }
 
 test "a pasted y doesn't quit" {
-  var player = with_a_bookmark()
+  var player = seed_5_after(bookmark_crumley)
   expect player.press("q\x1b[200~y\x1b[201~").contains("Happier: Crumley")
   expect not player.session.has_quit()
 }
 
 test "the question waits while the window is too small" {
-  var player = with_a_bookmark()
+  var player = seed_5_after(bookmark_crumley)
   _ = player.press("q")
   player.session.resize((79, 24))
   expect player.press("yb").starts_with("Please make this window") and not player.session.has_quit()
@@ -55,14 +48,8 @@ test "the question waits while the window is too small" {
   expect player.press("b").contains("Happier: Crumley")
 }
 
-fn at(place: Str) -> Player {
-  var player = Player.new(App.new(5))
-  _ = player.press(place)
-  player
-}
-
 test "no one key but Ctrl-C loses a game, on any screen before the career" {
-  start = at(each(places))
+  start = seed_5_after(each(places))
   for key in every_key {
     var player = copy start
     _ = player.press(key)
@@ -71,7 +58,7 @@ test "no one key but Ctrl-C loses a game, on any screen before the career" {
 }
 
 test "after q, any key but y goes back to the same screen, and does nothing else" {
-  var player = at(each(places))
+  var player = seed_5_after(each(places))
   (app, screen) = (copy player.app, player.frame_after("").runs())
   for key in every_key.filter(key => key != "y") {
     expect player.press("q").contains("Quit this game?")
@@ -79,10 +66,6 @@ test "after q, any key but y goes back to the same screen, and does nothing else
     expect player.app == app and not player.session.has_quit()
   }
 }
-
-// Enter comes up more often, so that a short run reaches the funder.
-const game_keys: List<Text> = [up, down, left, right, page_down, escape]
-  + "\tbbct?1uossn\r\r\r\r  ".char_list().map(key => "{key}")
 
 // Each is a key to play, and then one to answer the question with.
 type Presses = List<(u8, u8)> where it.size <= 40
@@ -92,9 +75,10 @@ test "changing my mind about quitting makes no difference to the rest of the gam
   presses: Presses,
 ) {
   var steady = Player.new(App.new(seed)), wavering = Player.new(App.new(seed))
+  all_but_q = game_keys.filter(key => key != "q")
   for (press, answer) in presses {
-    key = game_keys[press % game_keys.size]
-    slip = "q{game_keys[answer % game_keys.size]}"
+    key = pick_key(press, all_but_q)
+    slip = "q{pick_key(answer)}"
     if steady.app.game.is_over() { return }
     expect wavering.frame_after(slip + key).runs() == steady.frame_after(key).runs()
     expect wavering.app == steady.app and not wavering.session.has_quit()

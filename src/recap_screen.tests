@@ -2,7 +2,7 @@ import ../test/keys {
   bookmark_crumley, deny_round, down, escape, past_recap, right, say_nothing_works, send_and_open,
   then_brill, to_recap, up,
 }
-import ./player { Player, browsing, browsing_in }
+import ./player { Player, browsing, browsing_in, seed_5_after }
 import ./samples { world_where_ashby_goes_on_to, world_with_dog_owner }
 
 const claim_ashby_and_brill = "{down}{right}b{right}b{send_and_open(2)}{to_recap}"
@@ -74,25 +74,20 @@ test "marks that don't fit are counted" {
   expect frame.text().lines() == ["············", "and 13 more"]
 }
 
-// Starts with `--seed 5`, sends "Happier: Crumley" and "Up early: Brill", and holds Enter.
-fn after_holding_enter() -> Player {
-  var player = Player.new(App.new(5))
-  _ = player.press("{bookmark_crumley}{then_brill}s" + "\r".repeat(50))
-  player
-}
+const send_and_hold_enter = "{bookmark_crumley}{then_brill}s" + "\r".repeat(50)
 
 test "holding Enter after sending stops at the recap" {
-  screen = after_holding_enter().press("")
+  screen = seed_5_after(send_and_hold_enter).press("")
   expect screen.contains("Round 1 of 5") and screen.contains("You tried 4 slices.")
 }
 
 test "the recap's hints say how to carry on, and how to look back" {
-  screen = after_holding_enter().press("")
+  screen = seed_5_after(send_and_hold_enter).press("")
   expect screen.ends_with("\nSpace carry on Esc see the funder's reply again q quit")
 }
 
 test "Esc looks back at the funder's reply as often as I like, and the round is marked once" {
-  var player = after_holding_enter()
+  var player = seed_5_after(send_and_hold_enter)
   (app, before) = (copy player.app, player.frame_after("").runs())
   for _ in 0..2 {
     reply = player.press(escape)

@@ -1,13 +1,9 @@
 // The rules in NOTES.md, checked on whatever the screen shows while keys are pressed at random.
-import ../test/keys { down, escape, left, right, say_nothing_works, to_recap, up }
+import ../test/keys { down, escape, right, say_nothing_works, to_recap }
 import ./app { App }
-import ./player { Player, browsing, browsing_in }
+import ./player { Player, browsing, browsing_in, pick_key }
 import ./samples { in_town, sample_world }
 import ./world { Truth, World }
-
-// Bookmarks and Enter come up more often, so that a short run reaches the funder.
-const random_keys: List<Text> = [up, down, left, right, right, escape]
-  + "\tbbbct?123uoossnq\r\r\r\r  ".char_list().map(key => "{key}")
 
 type Presses = List<u8> where it.size <= 60
 
@@ -33,9 +29,7 @@ test "every percentage has its counts, whatever is pressed" (
   var player = Player.new(App.new(seed))
   player.session.resize((80 + Int(extra_columns), 24))
   expect_exact_counts(player.press("\r"))
-  for press in presses {
-    expect_exact_counts(player.press(random_keys[press % random_keys.size]))
-  }
+  for press in presses { expect_exact_counts(player.press(pick_key(press))) }
 }
 
 test "every percentage has its counts, from a full proposal to the recap" {
@@ -67,7 +61,7 @@ fn expect_no_hints(pressed: [Text]) {
 }
 
 test "until the answer is sent, no screen depends on the truth or on next year" (presses: Presses) {
-  expect_no_hints(presses.map(press => random_keys[press % random_keys.size]))
+  expect_no_hints(presses.map(press => pick_key(press)))
 }
 
 test "no screen hints at the truth, in the slice that has the effect or beside it" {
@@ -87,23 +81,20 @@ fn expect_no_more_of_sister(start: Str, pressed: [Text]) {
 }
 
 test "no screen depends on the sister charity's people until I ask" (presses: Presses) {
-  pressed = presses.map(press => random_keys[press % random_keys.size])
+  pressed = presses.map(press => pick_key(press))
   expect_no_more_of_sister("bo", [Text(escape)] + pressed.filter(key => key != "o"))
 }
 
 test "once I've asked, no screen depends on those whom I didn't ask about" (presses: Presses) {
   ask_about_brill = "{down}{right}{right}bo\r{escape}"
-  expect_no_more_of_sister(
-    ask_about_brill,
-    presses.map(press => random_keys[press % random_keys.size]),
-  )
+  expect_no_more_of_sister(ask_about_brill, presses.map(press => pick_key(press)))
 }
 
 test "the recap counts the different slices that were on the screen" (seed: u8, presses: Presses) {
   var player = Player.new(App.new(seed)), seen = Set<List<Text>>()
   seen.add(chosen_levels(player.press("\r")))
   for press in presses {
-    key = random_keys[press % random_keys.size]
+    key = pick_key(press)
     if key == "\r" { continue }  // It could send an answer.
     screen = player.press(key)
     if screen.contains("Who counts?") { seen.add(chosen_levels(screen)) }

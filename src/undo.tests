@@ -3,25 +3,21 @@ import ../test/keys {
   bookmark_crumley, down, escape, past_recap, right, say_nothing_works, send, send_and_open,
   then_brill, to_recap,
 }
-import ./app { App }
-import ./player { Player }
+import ./player { seed_5_after }
 
 const crumley = "+19 ★★★ 55% (115/210) v 36% (67/187) Happier: Crumley"
 const brill = "+11 ★ 45% (89/197) v 34% (62/183) Up early: Brill"
 
 // This leaves the player on Brill and Up early.
-fn with_two_claims() -> Player {
-  var player = Player.new(App.new(5))
-  expect player.press(bookmark_crumley + then_brill).contains("1 {crumley}\n▸ 2 {brill}")
-  player
-}
+const two_claims = bookmark_crumley + then_brill
 
 fn is_on(screen: Str, town: Str, measure: Str) -> Bool {
   screen.lines()[3].contains("[{town}]") and screen.contains("▸ {measure} helped")
 }
 
 test "u brings back the slice that c cleared, and the trait that was selected" {
-  var player = with_two_claims()
+  var player = seed_5_after(two_claims)
+  expect player.press("").contains("1 {crumley}\n▸ 2 {brill}")
   before = player.frame_after("").runs()
   expect player.press("c").contains("1,600 of 1,600 people")
 
@@ -31,7 +27,7 @@ test "u brings back the slice that c cleared, and the trait that was selected" {
 }
 
 test "u puts a dropped claim back in its old place" {
-  var player = with_two_claims()
+  var player = seed_5_after(two_claims)
   expect player.press("1b").contains("\n1 {brill}\n2 (empty)")
 
   screen = player.press("u")
@@ -41,7 +37,7 @@ test "u puts a dropped claim back in its old place" {
 }
 
 test "each u takes back one more move" {
-  var player = with_two_claims()
+  var player = seed_5_after(two_claims)
   for (town, measure) in [
     ("Brill", "Up early"),
     ("Brill", "No colds"),
@@ -57,8 +53,8 @@ test "each u takes back one more move" {
 }
 
 test "u passes over whatever isn't a move" {
-  var player = Player.new(App.new(5))
-  expect player.press("\ru").contains("\nNothing to undo.\n")
+  var player = seed_5_after("\r")
+  expect player.press("u").contains("\nNothing to undo.\n")
   screen = player.press("c2{down}t{escape}?{escape}u")
   expect screen.contains("\nNothing to undo.\n") and screen.contains("▸ Town")
 
@@ -70,17 +66,17 @@ test "u passes over whatever isn't a move" {
 }
 
 test "a refused undo is still shown after q and back, and the next key dismisses it" {
-  var player = Player.new(App.new(5))
-  expect player.press("\ruqb").contains("Nothing to undo.")
+  var player = seed_5_after("\r")
+  expect player.press("uqb").contains("Nothing to undo.")
   expect not player.press(down).contains("Nothing to undo.")
 }
 
 test "going to the bookmark that I'm already on isn't a move" {
-  expect with_two_claims().press("2u").contains("1 {crumley}\n2 (empty)")
+  expect seed_5_after(two_claims).press("2u").contains("1 {crumley}\n2 (empty)")
 }
 
 test "u takes nothing back from a question, or from the last round" {
-  var player = with_two_claims()
+  var player = seed_5_after(two_claims)
   expect player.press("su").contains("Send the proposal?")
   expect player.press("{escape}qu").contains("1 {crumley}\n▸ 2 {brill}")
   expect player.press("u").contains("1 {crumley}\n2 (empty)")
@@ -91,7 +87,7 @@ test "u takes nothing back from a question, or from the last round" {
 }
 
 test "u does nothing on the other screens" {
-  var player = with_two_claims()
+  var player = seed_5_after(two_claims)
   recap = say_nothing_works + to_recap
   briefing = say_nothing_works + past_recap
   career = briefing + "\r\t{say_nothing_works}{past_recap}".repeat(4)
@@ -102,7 +98,7 @@ test "u does nothing on the other screens" {
 }
 
 test "a dropped claim comes back with its sign" {
-  var player = with_two_claims()
+  var player = seed_5_after(two_claims)
   signed = player.press("o\r{escape}")
   expect signed.contains("✓ Happier: Crumley") and signed.contains("✗ Up early: Brill")
   expect player.press("b").contains("2 (empty)")
@@ -111,15 +107,15 @@ test "a dropped claim comes back with its sign" {
 }
 
 test "u goes back however many moves there are" {
-  var player = Player.new(App.new(5))
-  expect is_on(player.press("\r" + "\t".repeat(1000)), "Any", "No colds")
+  var player = seed_5_after("\r")
+  expect is_on(player.press("\t".repeat(1000)), "Any", "No colds")
   screen = player.press("u".repeat(1000))
   expect is_on(screen, "Any", "Happier") and not screen.contains("Nothing to undo.")
   expect player.press("u").contains("\nNothing to undo.\n")
 }
 
 test "a slice that's taken back still counts as tried" {
-  var player = with_two_claims()
+  var player = seed_5_after(two_claims)
   screen = player.press("u".repeat(8))
   expect screen.contains("4 slices tried") and screen.contains("Crumley★★★")
   expect is_on(screen, "Any", "Happier")
@@ -127,7 +123,7 @@ test "a slice that's taken back still counts as tried" {
 }
 
 test "going back to before an opinion neither refunds it nor loses it" {
-  var player = with_two_claims()
+  var player = seed_5_after(two_claims)
   opinion = player.press("o\r")
   screen = player.press(escape + "u".repeat(8))
   expect screen.count("(empty)") == 3 and screen.contains("1 opinion left")
@@ -137,7 +133,7 @@ test "going back to before an opinion neither refunds it nor loses it" {
 }
 
 test "every key has its hint, even beside the longest" {
-  expect with_two_claims().press("").ends_with("""
+  expect seed_5_after(two_claims).press("").ends_with("""
     ↑↓ trait ←→ narrow Tab measure c clear t table 1-3 go to claim ? help
     b drop claim u undo o second opinion s send n nothing works q quit
     """)
