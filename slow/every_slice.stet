@@ -1,21 +1,13 @@
 // Plays the largest round that there can be, by trying every slice, and then undoes every move. It
 // takes about a minute. Set PROGRAM to the built program's path.
-import ../test/keys { down, escape, right, say_nothing_works, to_recap, up }
+import ../test/keys { escape, say_nothing_works, to_next_slice, to_recap }
 import ../test/terminal_player { Player }
-
-// The keys that go from the nth slice to a new one. Like an odometer, each trait turns once for
-// every five turns of the one above it.
-fn keys_after_slice(number: Int) -> Text {
-  var row = 0, rest = number
-  while rest % 5 == 0 { (row, rest) = (row + 1, rest / 5) }
-  down.repeat(row) + right + up.repeat(row)
-}
 
 fn main() {
   var player = Player.start(seed: 5)
   player.press("\r", until: "1 slice tried")
   for tried in 2..=15_625 {
-    player.press(keys_after_slice(tried - 1), until: " {tried.with_commas()} slices tried")
+    player.press(to_next_slice(tried - 1), until: " {tried.with_commas()} slices tried")
   }
 
   // Each move turned one trait. A look at the help shows that a run of undos has been handled.

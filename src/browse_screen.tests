@@ -1,5 +1,5 @@
-import ../test/keys { down, left, right, shift_tab, up }
-import ./player { browsing }
+import ../test/keys { bookmark_crumley, down, left, right, send_and_open, shift_tab, to_recap, up }
+import ./player { browsing, seed_5_after }
 
 test "narrowing to a town compares its people, and drafts a headline" {
   var player = browsing()
@@ -57,4 +57,33 @@ test "a refusal says why, until the next key" {
   expect player.press("{down}{left}b").contains("The helped group has to be ahead.")
   expect not player.press(left).contains("has to be ahead")
   expect player.press("b{left}b{left}b{left}b").contains("Three claims is the limit.")
+}
+
+test "a lead of one point can be bookmarked, and is worth 5 marks" {
+  var player = seed_5_after("\r{down}{down}{right}{right}\tb")
+  screen = player.press("")
+  expect screen.contains("▸ 1 +1 40% (82/204) v 39% (74/190) No colds: Summer")
+  expect screen.replace("\n", " ").contains(" 1 point more likely")
+  expect player.press("s").contains(" 5 marks if it holds")
+}
+
+test "a lead that rounds to 0 is refused, though the helped share is slightly larger" {
+  var player = seed_5_after("{bookmark_crumley}\t")
+  screen = player.press("")
+  expect screen.contains(" 42% (89/210) 0\n") and screen.contains(" 42% (78/187)\n")
+  refused = player.press("b")
+  expect refused.contains("The helped group has to be ahead.") and refused.contains("2 (empty)")
+}
+
+test "a claim about three people can be sent, and only its bookmark cuts its name short" {
+  narrow = [right, right, right, left, left, right].join(down)
+  var player = seed_5_after("\r{narrow}b")
+  expect player.press("")
+    .contains("▸ 1 +100 100% (2/2) v 0% (0/1) Happier: 18-24, Ashby, Spring, No pet, Wa…\n")
+
+  reply = player.press(send_and_open(1))
+  expect reply.contains("Next year helped nobody (0/0) no help nobody (0/0) too few\nFLOPPED")
+  expect reply.contains("\n0 of 100 marks")
+  expect player.press(to_recap)
+    .contains("\nOnly luck Happier: 18-24, Ashby, Spring, No pet, Water, Foot\n")
 }

@@ -73,6 +73,7 @@ fn claiming(bookmarking: Str) -> Text {
 }
 
 const claim_everyone = claiming("b")
+const claim_crumley = "{bookmark_crumley}{send_and_open(1)}{past_recap}"
 
 fn career_after(seed: Int, rounds: [Text]) -> Text {
   Player.new(App.new(seed)).press(rounds.join(""))
@@ -117,10 +118,17 @@ test "as many misses as rounds with a flop leave the title to the marks" {
 }
 
 test "fewer misses than rounds with a flop leave the title to the marks" {
-  claim_crumley = "{bookmark_crumley}{send_and_open(1)}{past_recap}"
   screen = career_after(5, [claim_crumley, deny_round, claim_everyone, deny_round, claim_everyone])
   expect screen.count("real effect nothing works") == 1 and screen.count("1 claim, 0 held") == 2
   expect screen.contains("\n195 of 500 marks") and screen.contains("★ Cherry Picker\n")
+}
+
+test "middling marks make a Hopeful Applicant" {
+  screen = career_after(5, [claim_crumley, deny_round, deny_round, deny_round, claim_everyone])
+  rounds = screen.lines().filter(line => line.contains("only luck") or line.contains("real effect"))
+  expect rounds.filter_map(row => row.words().last()?.to_int()) == [95, 100, 100, 0, 0]
+  expect screen.contains("\n295 of 500 marks, after trying 8 slices.\n")
+  expect screen.contains("★ Hopeful Applicant\nA stopped clock would have done about as well.\n")
 }
 
 // On `--seed 14`, only round 4 has an effect. These are the keys to bookmark a claim.

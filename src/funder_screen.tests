@@ -1,5 +1,7 @@
-import ../test/keys { down, escape, right, say_nothing_works, send, send_and_open }
-import ./player { browsing, browsing_in }
+import ../test/keys {
+  bookmark_crumley, down, escape, right, say_nothing_works, send, send_and_open,
+}
+import ./player { browsing, browsing_in, seed_5_after }
 import ./samples { world_where_ashby_goes_on_to }
 
 const bookmark_ashby_and_brill = "{down}{right}b{right}b"
@@ -29,6 +31,22 @@ test "next year's results are opened one at a time, and then marked" {
   second = player.press("\r")
   expect second.contains("Next year helped 30% (3/10) no help 40% (4/10) -10\nFLOPPED")
   expect second.contains("70 of 100 marks (90 for the best claim, less 20 for 1 flop)")
+}
+
+test "only Enter opens a result, and not while the window is too small" {
+  var player = seed_5_after(bookmark_crumley + send)
+  sealed = player.press("")
+  expect sealed.contains("Next year (sealed)")
+  for key in [" ", escape, "b"] { expect player.press(key) == sealed }
+
+  player.session.resize((60, 20))
+  _ = player.press("\r\r")
+  player.session.resize((80, 24))
+  expect player.press("") == sealed
+
+  opened = player.press("\r")
+  expect opened.contains("Next year helped 45% (87/195) no help 29% (55/190) +16 ★★\nHELD")
+  for key in [" ", escape] { expect player.press(key) == opened }
 }
 
 // The claim is of 18 points, so it needs a star and a lead of 9.

@@ -1,5 +1,5 @@
-import ../test/keys { down, escape, left, right }
-import ./player { browsing }
+import ../test/keys { bookmark_crumley, down, end, escape, left, right }
+import ./player { browsing, seed_5_after }
 
 test "the table shows the traits, help and results of each person in the slice" {
   var player = browsing()
@@ -14,4 +14,13 @@ test "the table shows the traits, help and results of each person in the slice" 
 test "an empty slice has an empty table" {
   var player = browsing()
   expect player.press("{left}t{down}").contains("65+: 0 people")
+}
+
+test "End shows the last person, and the table opens at the top again" {
+  var player = seed_5_after(bookmark_crumley)
+  top = player.press("t")
+  expect top.contains("Crumley: 397 people")
+  expect top.lines()[3].starts_with("65+ Crumley Winter Ferret Tea Foot yes yes no no")
+  expect player.press(end).lines()[22].starts_with("25-44 Crumley Autumn Cat Tea Bus yes no no no")
+  expect player.press("tt") == top
 }

@@ -2,8 +2,8 @@
 import extra/term_ui as ui
 import extra/tui { Frame }
 import ../test/keys {
-  bookmark_crumley, ctrl_c, deny_round, down, escape, left, page_down, right, say_nothing_works,
-  send, send_and_open, shift_tab, to_recap, up,
+  bookmark_crumley, ctrl_c, deny_round, down, end, escape, left, page_down, right,
+  say_nothing_works, send, send_and_open, shift_tab, to_recap, up,
 }
 import ./app { App }
 import ./game { game_in }
@@ -15,8 +15,8 @@ import ./world { World }
 pub const every_key: List<Text> = List
     .filled_by(128, code => "{Char(u8(code))}")
     .filter(key => key != ctrl_c)
-  + [up, down, left, right, page_down, shift_tab]
-  + ["H", "F", "2~", "3~", "5~", "15~"].map(ending => "\x1b[{ending}")
+  + [up, down, left, right, page_down, end, shift_tab]
+  + ["H", "2~", "3~", "5~", "15~"].map(ending => "\x1b[{ending}")
 
 // The keys to press at random. Bookmarks and Enter come up more often, so that a short run reaches
 // the funder.

@@ -1,4 +1,4 @@
-import ../test/keys { bookmark_crumley, escape }
+import ../test/keys { bookmark_crumley, escape, paste }
 import ./app { App }
 import ./player { Player, every_key, game_keys, pick_key, places, seed_5_after }
 
@@ -34,7 +34,7 @@ test "the question fills the window, and says what the keys do" {
 
 test "a pasted y doesn't quit" {
   var player = seed_5_after(bookmark_crumley)
-  expect player.press("q\x1b[200~y\x1b[201~").contains("Happier: Crumley")
+  expect player.press("q" + paste("y")).contains("Happier: Crumley")
   expect not player.session.has_quit()
 }
 

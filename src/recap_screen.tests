@@ -1,6 +1,6 @@
 import ../test/keys {
   bookmark_crumley, deny_round, down, escape, past_recap, right, say_nothing_works, send_and_open,
-  then_brill, to_recap, up,
+  then_brill, to_next_slice, to_recap, up,
 }
 import ./player { Player, browsing, browsing_in, seed_5_after }
 import ./samples { world_where_ashby_goes_on_to, world_with_dog_owner }
@@ -72,6 +72,20 @@ test "marks that don't fit are counted" {
   var frame = Frame.new((12, 2))
   draw_glances(edit frame, List.filled(25, Glance.dull))
   expect frame.text().lines() == ["············", "and 13 more"]
+}
+
+test "the recap of all 625 slices on four traits tallies them all, and draws those that fit" {
+  tour = List.filled_by(624, index => to_next_slice(index + 1)).join("")
+  screen = seed_5_after("\r{tour}{say_nothing_works}").press(to_recap)
+  expect screen.contains("""
+    You tried 625 slices. On 3 measures each, that's 1,875 comparisons.
+    · 1,832 earned no star.
+    ★ 17 looked impressive by pure luck. Of those, 3 would have held next year.
+    ● 26 looked impressive and had some of the real effect.
+    """)
+
+  symbol_rows = screen.lines().count(line => line.char_count() == 78 and not line.contains(" "))
+  expect symbol_rows == 10 and screen.lines()[22] == "and 1,095 more"
 }
 
 const send_and_hold_enter = "{bookmark_crumley}{then_brill}s" + "\r".repeat(50)

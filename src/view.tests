@@ -1,8 +1,9 @@
 import ../test/keys {
-  deny_every_round, down, escape, past_recap, right, say_nothing_works, send_and_open, to_recap,
+  bookmark_crumley, deny_every_round, down, escape, past_recap, paste, right, say_nothing_works,
+  send_and_open, to_recap,
 }
 import ./people { Person }
-import ./player { Player, browsing, browsing_in }
+import ./player { Player, browsing, browsing_in, seed_5_after }
 import ./slices { Slice }
 import ./world { Effect, Truth, World }
 
@@ -38,6 +39,22 @@ test "? shows all of the help, and Esc goes back" {
     """)
   expect not screen.contains("…")
   expect player.press(escape).contains("Who counts?")
+}
+
+test "Space stays on the help, and Enter goes back to the very same screen" {
+  var player = seed_5_after(bookmark_crumley)
+  before = player.frame_after("").runs()
+  help = player.press("?")
+  expect help.contains("Reading the results") and player.press(" ") == help
+  expect player.frame_after("\r").runs() == before
+}
+
+test "neither a capital letter nor a paste does anything while I'm browsing" {
+  var player = seed_5_after("{bookmark_crumley}? \r")
+  (app, before) = (copy player.app, player.frame_after("").runs())
+  for key in "BCSNQUOT".char_list().map(letter => "{letter}") + [paste("bsn")] {
+    expect player.frame_after(key).runs() == before and player.app == app
+  }
 }
 
 test "each charity's briefing mentions second opinions and fits, and so do the key hints" {

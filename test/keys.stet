@@ -6,16 +6,26 @@ pub const down = "\x1b[B"
 pub const right = "\x1b[C"
 pub const left = "\x1b[D"
 pub const page_down = "\x1b[6~"
+pub const end = "\x1b[F"
 pub const shift_tab = "\x1b[Z"
 pub const escape = "\x1b"
 pub const ctrl_c = "\x03"
 
 pub fn alt(key: Str) -> Text { "{escape}{key}" }
+pub fn paste(text: Str) -> Text { "\x1b[200~{text}\x1b[201~" }
 
 // From the first briefing of `--seed 5`, these bookmark "Happier: Crumley", and then also
 // "Up early: Brill".
 pub const bookmark_crumley = "\r{down}{right.repeat(3)}b"
 pub const then_brill = "{left}\t\tb"
+
+// From the nth slice that's tried to a new one. Like an odometer, each trait turns once for every
+// five turns of the one above it.
+pub fn to_next_slice(number: Int) -> Text {
+  var row = 0, rest = number
+  while rest % 5 == 0 { (row, rest) = (row + 1, rest / 5) }
+  down.repeat(row) + right + up.repeat(row)
+}
 
 // From the browsing screen to the funder's reply, with next year still sealed.
 pub const send = "s\r"
