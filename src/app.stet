@@ -1,7 +1,8 @@
 // The state of the interface, and what the player can do to it.
-import ./funder { judge, marks_for_claims }
+import ./funder { judge }
 import ./game { Game }
 import ./history { Position }
+import ./marking { marks_for_claims }
 import ./people { Measure, Trait, measure_count }
 import ./round { Refusal, Report }
 import ./slices { Direction, everyone }

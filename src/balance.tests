@@ -1,6 +1,8 @@
 // The game has to teach its lesson: care should beat both cherry-picking and cynicism.
 import random
-import ./funder { Headline, Verdict, judge }
+import ./funder { judge }
+import ./headline { Headline }
+import ./marking { worth }
 import ./people { Trait, level_count, measure_count }
 import ./slices { Slice, everyone }
 import ./world { World }
@@ -28,10 +30,10 @@ fn explore(world: World) -> List<Headline> {
 
 fn marks(world: World, sent: [Headline]) -> Int {
   if sent.is_empty() {
-    return funder.marks_for_nothing_works(world.truth.effect is not none)
+    return marking.marks_for_nothing_works(world.truth.effect is not none)
   }
 
-  funder.marks_for_claims(sent.map(headline => judge(headline, world.next_year)), opinion: none)
+  marking.marks_for_claims(sent.map(headline => judge(headline, world.next_year)), opinion: none)
 }
 
 fn cherry_picked(found: [Headline]) -> List<Headline> {
@@ -59,8 +61,7 @@ test "a careful player beats a cherry picker, and one who always says that nothi
     careful += marks(world, carefully_picked(found))
     cherry_picker += marks(world, cherry_picked(found))
     cynic += marks(world, [])
-    is_tempting =
-      found.any(headline => headline.seen.looks_impressive() and headline.worth() == 100)
+    is_tempting = found.any(headline => headline.seen.looks_impressive() and worth(headline) == 100)
     if is_tempting and not has_effect { tempting_luck_rounds += 1 }
   }
 

@@ -3,7 +3,7 @@ import extra/term_ui as ui
 import extra/tui { Run, Style }
 import ./app { App }
 import ./comparison { compare }
-import ./funder { Headline }
+import ./headline { Headline }
 import ./look { accent, glitter, line, muted, plain, run, strong }
 import ./people { Level, Measure, Trait, level_count, measure_count }
 import ./round { Round, max_bookmarks }

@@ -1,6 +1,6 @@
 // What the player has become by the end of a game.
-import ./funder { flop_count }
 import ./game { Game }
+import ./marking { flop_count }
 import ./round { Report }
 
 // It takes this many marks for a timid player not to be a Shrinking Violet.

@@ -1,5 +1,6 @@
-import ./funder { Finding, Headline, Verdict }
+import ./funder { Finding, Verdict }
 import ./game { game_with }
+import ./headline { Headline }
 import ./opinion { Check, Opinion }
 import ./recap { Nature }
 import ./round { Report }
@@ -80,6 +81,6 @@ test "a flop that cost nothing is still a flop" {
     checks: [Check { headline, results: headline.seen, sign: :backed_up }],
   }
 
-  expect funder.cost_of_flops(excused.verdicts, excused.opinion) == 0
+  expect marking.cost_of_flops(excused.verdicts, excused.opinion) == 0
   expect title(game_with(reports + [excused])) is :cherry_picker
 }

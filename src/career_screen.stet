@@ -2,9 +2,9 @@
 import extra/term_ui as ui
 import ./app { App }
 import ./career
-import ./funder { full_marks }
 import ./game { PastRound, round_count }
 import ./look { accent, glitter, muted, strong }
+import ./marking { full_marks }
 
 pub fn show(edit app: App) {
   game = app.game
@@ -50,7 +50,7 @@ fn when_asked(rounds: [PastRound]) -> Text {
 
 fn round_row(past: PastRound) -> Text {
   verdicts = past.report.verdicts
-  held = verdicts.size - funder.flop_count(verdicts)
+  held = verdicts.size - marking.flop_count(verdicts)
   said = if past.report.said_nothing_works() {
     "nothing works"
   } else {

@@ -2,8 +2,9 @@
 import extra/term_ui as ui
 import ./app { Answer, App }
 import ./charity { Charity }
-import ./funder { Finding, Verdict, full_marks }
+import ./funder { Finding, Verdict }
 import ./look { bad, glitter, good, line, muted, run, strong }
+import ./marking { full_marks, worth }
 import ./round { Report }
 import ./wording
 
@@ -39,7 +40,7 @@ fn list_stakes(app: App) {
       ui.text(wording.boast(app.game.charity(), headline), style: strong)
       line([
         run("{look.both_rates(headline.seen)}  ", muted),
-        run("{wording.marks(headline.worth())} if it holds", glitter),
+        run("{wording.marks(worth(headline))} if it holds", glitter),
       ])
       look.flop_row(app.game.round.opinion?.sign(headline))
     })
@@ -111,10 +112,10 @@ fn verdict_rows(charity: Charity, verdict: Verdict, is_open: Bool) {
 
 fn marks_row(report: Report) {
   total = run("{report.marks} of {full_marks} marks", glitter)
-  best = funder.best_worth(report.verdicts)
-  flops = funder.flop_count(report.verdicts)
+  best = marking.best_worth(report.verdicts)
+  flops = marking.flop_count(report.verdicts)
   if best == 0 or flops == 0 { return line([total]) }
-  cost =
-    "{funder.cost_of_flops(report.verdicts, report.opinion)} for {flops.with_noun("flop", "flops")}"
-  line([total, run("  ({best} for the best claim, less {cost})", muted)])
+  cost = marking.cost_of_flops(report.verdicts, report.opinion)
+  sums = "{best} for the best claim, less {cost} for {flops.with_noun("flop", "flops")}"
+  line([total, run("  ({sums})", muted)])
 }

@@ -1,8 +1,8 @@
 // How to read the results, and how a proposal is marked.
 import extra/term_ui as ui
 import ./app { App }
-import ./funder { flop_cost, full_marks, marks_per_point }
 import ./look { glitter, line, run }
+import ./marking { flop_cost, full_marks, marks_per_point }
 import ./opinion { Sign }
 
 pub fn show(edit app: App) {

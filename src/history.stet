@@ -1,5 +1,5 @@
 // Where the player was before each move that can still be undone.
-import ./funder { Headline }
+import ./headline { Headline }
 import ./people { Measure, Trait }
 import ./slices { Slice }
 

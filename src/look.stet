@@ -2,7 +2,7 @@
 import extra/term_ui as ui
 import extra/tui { Run, Style }
 import ./comparison { Comparison, Rate }
-import ./funder { flop_cost }
+import ./marking { flop_cost }
 import ./opinion { Sign }
 import ./wording
 

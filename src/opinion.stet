@@ -1,6 +1,7 @@
 // A second opinion: how some claims fare in the funder's test, on the sister charity's people.
 import ./comparison { Comparison, compare }
-import ./funder { Headline, judge }
+import ./funder { judge }
+import ./headline { Headline }
 import ./people { Person, max_year_size }
 
 pub table Sign  | symbol: Str | words: Str {

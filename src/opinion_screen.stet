@@ -2,8 +2,8 @@
 import extra/term_ui as ui
 import ./app { App }
 import ./charity { Charity }
-import ./funder { flop_cost }
 import ./look { muted, strong }
+import ./marking { flop_cost }
 import ./opinion { Check }
 import ./wording
 

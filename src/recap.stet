@@ -1,7 +1,8 @@
 // Looks back, knowing the truth, at every comparison that the player saw and every claim they sent
 // or asked about.
 import ./comparison { compare }
-import ./funder { Headline, Verdict, judge }
+import ./funder { Verdict, judge }
+import ./headline { Headline }
 import ./opinion { Opinion }
 import ./people { Measure, Person, measure_count }
 import ./slices { Slice }

@@ -3,7 +3,7 @@ import extra/term_ui as ui
 import extra/tui { Frame, Style }
 import ./app { App }
 import ./comparison { compare }
-import ./funder { Headline }
+import ./headline { Headline }
 import ./look { glitter, good, line, muted, plain, run, strong }
 import ./people { measure_count }
 import ./recap { Glance, Nature }

@@ -4,8 +4,10 @@
 // and there's no report until the answer is final. They only see the sister charity's results in
 // the opinion.
 import ./comparison { compare }
-import ./funder { Headline, Marks, Verdict, full_marks, judge }
+import ./funder { Verdict, judge }
+import ./headline { Headline }
 import ./history { History, Position }
+import ./marking { Marks }
 import ./opinion { Check, Opinion }
 import ./people { Measure, Person, measure_count }
 import ./recap { Glance, Nature }
@@ -222,13 +224,13 @@ pub fn Round.send_claims(edit self) {
   claim if succeeds {
     @report is some(report)
       and report.verdicts == (old @bookmarks).map(headline => judge(headline, @world.next_year))
-      and report.marks == funder.marks_for_claims(report.verdicts, old @opinion)
+      and report.marks == marking.marks_for_claims(report.verdicts, old @opinion)
   }
 
   if @report is not none { fail Refusal.already_answered }
   if @bookmarks.is_empty() { fail Refusal.no_claims }
   verdicts = @bookmarks.map(headline => judge(headline, @world.next_year))
-  @report = @report_with(verdicts, funder.marks_for_claims(verdicts, @opinion))
+  @report = @report_with(verdicts, marking.marks_for_claims(verdicts, @opinion))
 }
 
 pub fn Round.declare_nothing_works(edit self) {
@@ -242,7 +244,7 @@ pub fn Round.declare_nothing_works(edit self) {
   }
 
   if @report is not none { fail Refusal.already_answered }
-  marks = funder.marks_for_nothing_works(has_effect: @world.truth.effect is not none)
+  marks = marking.marks_for_nothing_works(has_effect: @world.truth.effect is not none)
   @report = @report_with([], marks)
 }
 

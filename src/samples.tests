@@ -1,6 +1,8 @@
 // Hand-made participants, for tests that need to know every count.
+import ./funder { Verdict, judge }
+import ./headline { Headline }
 import ./people { Level, Person }
-import ./slices { Slice }
+import ./slices { Slice, everyone }
 import ./world { Effect, Truth, World }
 
 // People from one town, as (successes, total) on the first measure for each group.
@@ -18,6 +20,15 @@ fn group(level: Level, was_helped: Bool, counts: (Size, Size)) -> List<Person> {
 }
 
 pub fn in_town(level: Level) -> Slice { Slice { levels: [none, level, none, none, none, none] } }
+
+// A year in which 30 of the 100 who got no help succeeded.
+pub fn year_with_lead(lead: Int) -> List<Person> { town(0, (30 + lead, 100), (30, 100)) }
+
+// What the funder finds of a claim that everyone is this many points ahead.
+pub fn verdict(claimed: Int, next_year: [Person]) -> Verdict {
+  headline = Headline.of(year_with_lead(claimed), everyone, 0) else panic("there's a lead")
+  judge(headline, next_year)
+}
 
 // The sample world, in which only these people of Ashby turn up next year.
 pub fn world_where_ashby_goes_on_to(helped: (Size, Size), others: (Size, Size)) -> World {

@@ -1,6 +1,6 @@
 // Puts slices and claims into a grant writer's words.
 import ./charity { Charity }
-import ./funder { Headline }
+import ./headline { Headline }
 import ./people { Trait, level_count }
 import ./slices { Slice }
 
