@@ -30,10 +30,15 @@ pub fn Headline.of(year: [Person], slice: Slice, measure: Measure) -> Headline? 
   Headline { slice, measure, seen, lead: try Lead.of(try seen.lead()) }
 }
 
+// This is for claims. It's kept apart from `matches`, so that one slip can't change both.
 pub spec fn Headline.is_about(self, slice: Slice, measure: Measure) -> Bool {
   @slice == slice and @measure == measure
 }
 
+pub fn Headline.matches(self, slice: Slice, measure: Measure) -> Bool {
+  @slice == slice and @measure == measure
+}
+
 pub fn Headline.is_same_claim(self, other: Headline) -> Bool {
-  @slice == other.slice and @measure == other.measure
+  @matches(other.slice, other.measure)
 }

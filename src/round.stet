@@ -144,7 +144,7 @@ pub fn Round.look_at(edit self, slice: Slice) {
 
 // Where the current slice's claim on this measure is among the bookmarks.
 pub fn Round.find_bookmark(self, measure: Measure) -> Size? {
-  @bookmarks.find_where(headline => headline.slice == @slice and headline.measure == measure)
+  @bookmarks.find_where(headline => headline.matches(@slice, measure))
 }
 
 // Bookmarks the current slice's claim on this measure, or drops it if it's already bookmarked.
