@@ -70,14 +70,6 @@ pub fn marks_for_claims(verdicts: [Verdict], opinion: Opinion?) -> Marks {
     }
   }
 
-  // For a player who didn't ask, every flop costs 20.
-  claim every best in verdicts {
-    if opinion is none and is_best_that_held(best, verdicts) {
-      spec flops = verdicts.count(verdict => verdict.finding is not :held)
-      result == max(min(5 * best.headline.lead, 100) - 20 * flops, 0)
-    }
-  }
-
   // An honest proposal, in which every claim holds, never goes unpaid.
   claim if not verdicts.is_empty() and verdicts.all(verdict => verdict.finding is :held) {
     result > 0
