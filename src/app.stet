@@ -4,7 +4,8 @@ import ./game { Game }
 import ./history { Position }
 import ./marking { marks_for_claims }
 import ./people { Measure, Trait, measure_count }
-import ./round { Refusal, Report }
+import ./refusal { Refusal }
+import ./round { Report }
 import ./slices { Direction, everyone }
 
 pub type Answer = claims | nothing_works
@@ -138,10 +139,12 @@ pub fn undo_takes_back_a_move(start: App, move: Move, selected: Trait) -> ProofO
 pub fn App.open_opinion(edit self) {
   claim identical(@game, old @game)
 
-  match @game.opinion_refusal() {
-    none => @screen = :confirm_opinion
-    some(:already_asked) => @screen = :opinion
-    some(refusal) => @refusal = refusal
+  if @game.round.opinion is not none {
+    @screen = :opinion
+  } else if @game.opinion_refusal() is some(refusal) {
+    @refusal = refusal
+  } else {
+    @screen = :confirm_opinion
   }
 }
 
@@ -152,8 +155,8 @@ pub fn App.ask_for_opinion(edit self) {
   claim identical(@game.round.tried, before.tried) and @game.round.bookmarks == before.bookmarks
   claim @game.round.report is none and @game.past == old @game.past
 
-  @game.ask_for_opinion() catch refusal {
-    panic("an opinion was confirmed that can't be given: {refusal.message}")
+  @game.ask_for_opinion() catch reason {
+    panic("an opinion was confirmed that can't be given: {reason}")
   }
 
   @screen = :opinion

@@ -3,7 +3,8 @@ import random { Rng }
 import ./charity { Charity }
 import ./history { Position }
 import ./people { Measure }
-import ./round { Refusal, Report, Round }
+import ./refusal { Refusal }
+import ./round { Report, Round }
 import ./slices { Slice }
 import ./world { World }
 
@@ -105,13 +106,14 @@ pub fn Game.opinions_left(self) -> Int {
   opinions_per_game - earlier - if @round.opinion is none { 0 } else { 1 }
 }
 
-// Why the player can't ask for an opinion now, or none if they can.
+// Why the player can't have an opinion, in a round that hasn't had one, or none if they can.
 pub fn Game.opinion_refusal(self) -> Refusal? {
-  if @round.report is not none { return :already_answered }
-  if @round.opinion is not none { return :already_asked }
   if @opinions_left() == 0 { return :none_left }
   if @round.bookmarks.is_empty() { :nothing_to_check } else { none }
 }
+
+// This isn't a Refusal, since no player sees it: once a round has an opinion, o shows that one.
+pub data AlreadyAsked {}
 
 pub fn Game.ask_for_opinion(edit self) {
   spec before = old self
@@ -122,6 +124,8 @@ pub fn Game.ask_for_opinion(edit self) {
       and before.past.count(past => past.report.opinion is not none) < 2)
   claim if fails { identical(self, before) } else { @opinions_left() == before.opinions_left() - 1 }
 
+  if @round.report is not none { fail Refusal.already_answered }
+  if @round.opinion is not none { fail AlreadyAsked {} }
   if @opinion_refusal() is some(refusal) { fail refusal }
   @round.ask_for_opinion()
 }

@@ -102,7 +102,7 @@ test "an opinion can be had in any two rounds, once in each, for a bookmark" {
     } else if wants_to_ask {
       game.ask_for_opinion()
       left -= 1
-      expect game.ask_for_opinion() fails :already_asked
+      expect game.ask_for_opinion() fails AlreadyAsked {}
     }
 
     game.send_claims()

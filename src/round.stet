@@ -11,6 +11,7 @@ import ./marking { Marks }
 import ./opinion { Check, Opinion }
 import ./people { Measure, Person, measure_count }
 import ./recap { Glance, Nature }
+import ./refusal { Refusal }
 import ./slices { Slice, everyone }
 import ./world { Truth, World }
 
@@ -89,17 +90,6 @@ pub type Round {
       and report.natures == report.verdicts.map(verdict => recap.nature(@world, verdict))
       and report.unsent == recap.unsent(@world, @opinion, report.verdicts)
   }
-
-pub table Refusal  | message: Str {
-  no_lead          | "Even you can't spin that. The helped group has to be ahead."
-  no_room          | "Three claims is the limit. Go to one with 1, 2 or 3, and drop it with b."
-  no_claims        | "Bookmark a claim with b first, or press n to say that nothing works."
-  none_left        | "You have no second opinions left in this game."
-  nothing_to_check | "There are no bookmarks to ask about. Bookmark a claim with b first."
-  already_asked    | "You've had this round's second opinion."
-  nothing_to_undo  | "Nothing to undo."
-  already_answered | "The funder already has your answer."
-}
 
 pub fn Round.new(take world: World) -> Round {
   claim result.world == world and result.report is none and result.bookmarks.is_empty()
