@@ -76,15 +76,23 @@ pub fn App.make(edit self, move: Move) {
     == if @has_moved_from(old self) { earlier + [(old self).position()] } else { earlier }
 
   before = @position()
+  {
+    @apply(move)
+    if @position() != before { @game.remember(before) }
+  } catch refusal {
+    @refusal = refusal
+  }
+}
+
+fn App.apply(edit self, move: Move) {
+  @game.round.refuse_if_answered()  // The measure is kept here, where the round can't guard it.
   match move {
     :step_level(direction) => @game.look_at(@game.round.slice.stepped(@trait, direction))
     :clear => @game.look_at(everyone)
     :move_measure(rows) => @measure = (@measure + rows).floor_mod(measure_count)
-    :toggle_bookmark => @game.toggle_bookmark(@measure) catch refusal { @refusal = refusal }
+    :toggle_bookmark => @game.toggle_bookmark(@measure)
     :go_to_bookmark(index) => @go_to_bookmark(index)
   }
-
-  if @position() != before { @game.remember(before) }
 }
 
 fn App.go_to_bookmark(edit self, index: Size) {

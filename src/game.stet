@@ -124,7 +124,7 @@ pub fn Game.ask_for_opinion(edit self) {
       and before.past.count(past => past.report.opinion is not none) < 2)
   claim if fails { identical(self, before) } else { @opinions_left() == before.opinions_left() - 1 }
 
-  if @round.report is not none { fail Refusal.already_answered }
+  @round.refuse_if_answered()
   if @round.opinion is not none { fail AlreadyAsked {} }
   if @opinion_refusal() is some(refusal) { fail refusal }
   @round.ask_for_opinion()

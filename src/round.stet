@@ -124,10 +124,17 @@ pub spec fn Round.can_return_to(self, position: Position) -> Bool {
 
 pub fn Round.this_year(self) -> [Person] { @world.this_year }
 
-pub fn Round.look_at(edit self, slice: Slice) {
-  claim if @report is none { @slice == slice }
+// An answer is final, since its report gives away the truth and next year. So every change to a
+// round begins with this.
+pub fn Round.refuse_if_answered(self) {
+  if @report is not none { fail Refusal.already_answered }
+}
 
-  if @report is not none { return }
+pub fn Round.look_at(edit self, slice: Slice) {
+  claim succeeds == (@report is none)
+  claim if succeeds { @slice == slice }
+
+  @refuse_if_answered()
   @slice = slice
   @tried.add(slice)
 }
@@ -154,7 +161,7 @@ pub fn Round.toggle_bookmark(edit self, measure: Measure) {
       and if succeeds and headline is some(added) { @bookmarks == old @bookmarks + [added] }
   }
 
-  if @report is not none { fail Refusal.already_answered }
+  @refuse_if_answered()
   if @find_bookmark(measure) is some(index) {
     _ = @bookmarks.remove(index)
     return
@@ -167,11 +174,15 @@ pub fn Round.toggle_bookmark(edit self, measure: Measure) {
 
 // Keeps the position that a move has just left.
 pub fn Round.remember(edit self, take position: Position) {
-  require @report is none
   proved require @can_return_to(position)
-  claim @history.positions() == (old @history).positions() + [position]
+  claim succeeds == (@report is none)
+  claim if succeeds {
+    @history.positions() == (old @history).positions() + [position]
+  }
+
   claim identical(self, Round { ..old self, history: @history })
 
+  @refuse_if_answered()
   @history.push(position)
 }
 
@@ -189,7 +200,7 @@ pub fn Round.undo(edit self) -> Position {
   // It neither hides a slice from the recap nor adds one.
   claim identical(@tried, old @tried)
 
-  if @report is not none { fail Refusal.already_answered }
+  @refuse_if_answered()
   position = @history.pop() else fail Refusal.nothing_to_undo
   (@slice, @bookmarks) = (position.slice, position.bookmarks)
   position
@@ -197,13 +208,18 @@ pub fn Round.undo(edit self) -> Position {
 
 // The game decides whether the player may ask.
 pub fn Round.ask_for_opinion(edit self) {
-  require @opinion is none and @report is none
+  require @opinion is none
+  claim succeeds == (@report is none)
 
   // The sister charity checks just the bookmarked claims, and nothing else changes.
-  claim @opinion is some(given)
-    and given.checks == (old @bookmarks).map(headline => Check.of(headline, @world.sister_year))
+  claim if succeeds {
+    @opinion is some(given)
+      and given.checks == (old @bookmarks).map(headline => Check.of(headline, @world.sister_year))
+  }
+
   claim identical(self, Round { ..old self, opinion: @opinion })
 
+  @refuse_if_answered()
   @opinion = Opinion { checks: @bookmarks.map(headline => Check.of(headline, @world.sister_year)) }
 }
 
@@ -217,7 +233,7 @@ pub fn Round.send_claims(edit self) {
       and report.marks == marking.marks_for_claims(report.verdicts, old @opinion)
   }
 
-  if @report is not none { fail Refusal.already_answered }
+  @refuse_if_answered()
   if @bookmarks.is_empty() { fail Refusal.no_claims }
   verdicts = @bookmarks.map(headline => judge(headline, @world.next_year))
   @report = @report_with(verdicts, marking.marks_for_claims(verdicts, @opinion))
@@ -233,7 +249,7 @@ pub fn Round.declare_nothing_works(edit self) {
       and report.marks == if @world.truth.effect is none { 100 } else { 0 }
   }
 
-  if @report is not none { fail Refusal.already_answered }
+  @refuse_if_answered()
   marks = marking.marks_for_nothing_works(has_effect: @world.truth.effect is not none)
   @report = @report_with([], marks)
 }

@@ -65,10 +65,13 @@ test "nothing works earns full marks just when nothing was planted" {
 
 test "an answer can't be changed once the truth is out" {
   var round = round_with_bookmarks([1])
-  round.remember(Position { trait: :town, slice: in_town(1), measure: 0, bookmarks: [] })
+  position = Position { trait: :town, slice: in_town(1), measure: 0, bookmarks: [] }
+  round.remember(position)
   round.declare_nothing_works()
   answered = round
-  round.look_at(in_town(0))
+  expect round.look_at(in_town(0)) fails :already_answered
+  expect round.remember(position) fails :already_answered
+  expect round.ask_for_opinion() fails :already_answered
   expect round.toggle_bookmark(0) fails :already_answered
   expect round.undo() fails :already_answered
   expect round.send_claims() fails :already_answered
