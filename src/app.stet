@@ -178,9 +178,9 @@ pub fn App.send(edit self, answer: Answer) {
   // The round is marked for the answer that the player gave.
   spec world = (old @game).round.hidden_world()
   claim @game.round.report is some(report) and match answer {
-    :claims => report.verdicts
+    :claims => report.verdicts()
         == (old @game.round.bookmarks).map(headline => judge(headline, world.next_year))
-      and report.marks == marks_for_claims(report.verdicts, old @game.round.opinion)
+      and report.marks == marks_for_claims(report.verdicts(), old @game.round.opinion)
     :nothing_works => report.marks == if world.truth.effect is none { 100 } else { 0 }
   }
 

@@ -29,13 +29,13 @@ table title_for_marks(marks: Int) -> Title {
 // Whether the player sent a claim that its recap didn't call "Only luck" or "Lucky twice".
 spec fn sent_a_real_claim(game: Game) -> Bool {
   any past in game.past {
-    any nature in past.report.natures { nature is :real | :partly_real | :real_but_flopped }
+    any outcome in past.report.sent { outcome.nature is :real | :partly_real | :real_but_flopped }
   }
 }
 
 spec fn sent_a_fluke(game: Game) -> Bool {
   any past in game.past {
-    any nature in past.report.natures { nature is :only_luck | :lucky_twice }
+    any outcome in past.report.sent { outcome.nature is :only_luck | :lucky_twice }
   }
 }
 
@@ -54,22 +54,22 @@ pub fn title(game: Game) -> Title {
   // Nobody is scolded for their numbers unless one of their claims flopped.
   claim if result is :cherry_picker | :torturer {
     any past in game.past {
-      any verdict in past.report.verdicts { verdict.finding is not :held }
+      any outcome in past.report.sent { outcome.verdict.finding is not :held }
     }
   }
 
   // A skeptic is just someone who sent no claim. `is_over` claims that some effect was real.
-  claim (result is :skeptic) == every past in game.past { past.report.verdicts.is_empty() }
+  claim (result is :skeptic) == every past in game.past { past.report.sent.is_empty() }
 
   if game.past.all(past => past.report.said_nothing_works()) { return :skeptic }
 
   misses = game.past.count(past => is_miss(past.report))
-  rounds_with_a_flop = game.past.count(past => flop_count(past.report.verdicts) > 0)
+  rounds_with_a_flop = game.past.count(past => flop_count(past.report.verdicts()) > 0)
   was_timid = rounds_with_a_flop == 0 or misses > rounds_with_a_flop
   if was_timid and game.marks() < respectable_marks { return :violet }
 
-  was_all_luck = game.past.all(past => past.report.natures.all(nature => nature.is_luck()))
-  had_luck = game.past.any(past => past.report.natures.any(nature => nature.is_luck()))
+  was_all_luck = game.past.all(past => past.report.sent.all(outcome => outcome.nature.is_luck()))
+  had_luck = game.past.any(past => past.report.sent.any(outcome => outcome.nature.is_luck()))
   match title_for_marks(game.marks()) {
     :darling | :trusted if was_all_luck => :charmed
     :darling if had_luck => :lucky_darling

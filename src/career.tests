@@ -1,8 +1,8 @@
-import ./funder { Finding, Verdict }
+import ./funder { Verdict }
 import ./game { game_with }
 import ./headline { Headline }
 import ./opinion { Check, Opinion }
-import ./recap { Nature }
+import ./recap { Nature, Outcome }
 import ./round { Report }
 import ./samples { in_town, sample_world }
 
@@ -33,10 +33,11 @@ table Play     | is_real: Bool | held: [Nature] | flops: [Nature]        | marks
 fn Play.report(self) -> Report {
   world = sample_world(has_effect: @is_real)
   headline = Headline.of(world.this_year, in_town(0), 0) else panic("Ashby has a lead")
-  findings = @held.map(_ => Finding.held) + @flops.map(_ => Finding.vanished)
+  verdict = Verdict { headline, fresh: headline.seen, finding: :held }
+  flop = Verdict { ..verdict, finding: :vanished }
   Report {
-    verdicts: findings.map(finding => Verdict { headline, fresh: headline.seen, finding }),
-    natures: @held + @flops,
+    sent: @held.map(nature => Outcome { verdict, nature })
+      + @flops.map(nature => Outcome { verdict: flop, nature }),
     marks: @marks,
     truth: world.truth,
     glances: [],
@@ -76,11 +77,11 @@ test "a flop that cost nothing is still a flop" {
   expect title(game_with(reports + [Play.modest_claim.report()])) is :violet
 
   var excused = Play.fooled.report()
-  headline = excused.verdicts[0].headline
+  headline = excused.sent[0].verdict.headline
   excused.opinion = Opinion {
     checks: [Check { headline, results: headline.seen, sign: :backed_up }],
   }
 
-  expect marking.cost_of_flops(excused.verdicts, excused.opinion) == 0
+  expect marking.cost_of_flops(excused.verdicts(), excused.opinion) == 0
   expect title(game_with(reports + [excused])) is :cherry_picker
 }

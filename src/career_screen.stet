@@ -49,7 +49,7 @@ fn when_asked(rounds: [PastRound]) -> Text {
 }
 
 fn round_row(past: PastRound) -> Text {
-  verdicts = past.report.verdicts
+  verdicts = past.report.verdicts()
   held = verdicts.size - marking.flop_count(verdicts)
   said = if past.report.said_nothing_works() {
     "nothing works"

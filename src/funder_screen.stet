@@ -52,14 +52,14 @@ fn list_stakes(app: App) {
 // Shows next year's results for the first `opened` claims.
 pub fn show(edit app: App, opened: Size) {
   report = app.report()
-  is_finished = opened == report.verdicts.size
+  is_finished = opened == report.sent.size
   look.heading(
     "A year later, the funder checks with {app.game.round.this_year().size.with_commas()} new people"
   )
   ui.column(gap: 1, padding: (1, 0), () => {
     if report.said_nothing_works() { reply_to_nothing_works(report) }
-    for index, verdict in report.verdicts {
-      ui.column(() => verdict_rows(app.game.charity(), verdict, is_open: index < opened))
+    for index, outcome in report.sent {
+      ui.column(() => verdict_rows(app.game.charity(), outcome.verdict, is_open: index < opened))
     }
 
     if is_finished { marks_row(report) }
@@ -112,10 +112,11 @@ fn verdict_rows(charity: Charity, verdict: Verdict, is_open: Bool) {
 
 fn marks_row(report: Report) {
   total = run("{report.marks} of {full_marks} marks", glitter)
-  best = marking.best_worth(report.verdicts)
-  flops = marking.flop_count(report.verdicts)
+  verdicts = report.verdicts()
+  best = marking.best_worth(verdicts)
+  flops = marking.flop_count(verdicts)
   if best == 0 or flops == 0 { return line([total]) }
-  cost = marking.cost_of_flops(report.verdicts, report.opinion)
+  cost = marking.cost_of_flops(verdicts, report.opinion)
   sums = "{best} for the best claim, less {cost} for {flops.with_noun("flop", "flops")}"
   line([total, run("  ({sums})", muted)])
 }

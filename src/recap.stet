@@ -66,6 +66,9 @@ pub type Nature =
 
 pub fn Nature.is_luck(self) -> Bool { self is :only_luck | :lucky_twice }
 
+// A claim that was sent: what the funder found, and what it really was.
+pub data Outcome { verdict: Verdict, nature: Nature }
+
 pub fn nature(world: World, verdict: Verdict) -> Nature {
   // A claim is called luck just when every lead that spoke for it was.
   spec claimed = verdict.headline

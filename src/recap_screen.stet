@@ -16,8 +16,8 @@ pub fn show(edit app: App) {
   ui.column(padding: (1, 0), () => {
     truth_rows(app, report.truth)
     ui.label("")
-    for index, verdict in report.verdicts {
-      claim_row(app, verdict.headline, label(report.natures[index]))
+    for outcome in report.sent {
+      claim_row(app, outcome.verdict.headline, label(outcome.nature))
     }
 
     if not report.unsent.is_empty() { ui.label("Asked about, but not sent:", style: muted) }
@@ -26,7 +26,7 @@ pub fn show(edit app: App) {
       claim_row(app, verdict.headline, (words, plain))
     }
 
-    if not report.verdicts.is_empty() or not report.unsent.is_empty() { ui.label("") }
+    if not report.sent.is_empty() or not report.unsent.is_empty() { ui.label("") }
   })
 
   // This takes every row that's left. A spacer would take half, and cut off the tallies.
@@ -35,7 +35,7 @@ pub fn show(edit app: App) {
 
   // Enter leads here, so it mustn't lead on, or holding it would skip the recap for good.
   look.key_hints([("Space", "carry on"), ("Esc", "see the funder's reply again"), ("q", "quit")])
-  if ui.is_pressed(:escape) { app.screen = :verdicts(report.verdicts.size) }
+  if ui.is_pressed(:escape) { app.screen = :verdicts(report.sent.size) }
   if ui.is_pressed(:char(' ')) { app.finish_round() }
 }
 
@@ -70,8 +70,8 @@ table label(nature: Nature) -> (Str, Style) {
   :real_but_flopped => ("Real, but flopped", good)
 }
 
-fn claim_row(app: App, headline: Headline, outcome: (Str, Style)) {
-  (words, style) = outcome
+fn claim_row(app: App, headline: Headline, tag: (Str, Style)) {
+  (words, style) = tag
   line([
     run(words.pad_end(19), style),
     look.sign_symbol(app.report().opinion?.sign(headline)),

@@ -10,17 +10,15 @@ import ./history { History, Position }
 import ./marking { Marks }
 import ./opinion { Check, Opinion }
 import ./people { Measure, Person, measure_count }
-import ./recap { Glance, Nature }
+import ./recap { Glance, Outcome }
 import ./refusal { Refusal }
 import ./slices { Slice, everyone }
 import ./world { Truth, World }
 
 pub const max_bookmarks = 3
 
-// There are no verdicts if the player declared that nothing works.
 pub data Report {
-  verdicts: List<Verdict>,
-  natures: List<Nature>,  // One for each verdict.
+  sent: List<Outcome>,  // This is empty if the player declared that nothing works.
   marks: Marks,
   truth: Truth,
   glances: List<Glance>,
@@ -28,7 +26,9 @@ pub data Report {
   unsent: List<Verdict>,  // How the claims that were asked about, and not sent, would have done.
 }
 
-pub fn Report.said_nothing_works(self) -> Bool { @verdicts.is_empty() }
+pub fn Report.said_nothing_works(self) -> Bool { @sent.is_empty() }
+
+pub fn Report.verdicts(self) -> List<Verdict> { @sent.map(outcome => outcome.verdict) }
 
 pub type Round {
   world: World,
@@ -87,8 +87,8 @@ pub type Round {
   // The recap is of this round's own slices and claims.
   claim if @report is some(report) {
     report.glances == recap.glances(@world, @tried.keys())
-      and report.natures == report.verdicts.map(verdict => recap.nature(@world, verdict))
-      and report.unsent == recap.unsent(@world, @opinion, report.verdicts)
+      and report.sent.all(outcome => outcome.nature == recap.nature(@world, outcome.verdict))
+      and report.unsent == recap.unsent(@world, @opinion, report.verdicts())
   }
 
 pub fn Round.new(take world: World) -> Round {
@@ -229,8 +229,8 @@ pub fn Round.send_claims(edit self) {
   // The funder tests just the bookmarked claims, on the year that was drawn at the start.
   claim if succeeds {
     @report is some(report)
-      and report.verdicts == (old @bookmarks).map(headline => judge(headline, @world.next_year))
-      and report.marks == marking.marks_for_claims(report.verdicts, old @opinion)
+      and report.verdicts() == (old @bookmarks).map(headline => judge(headline, @world.next_year))
+      and report.marks == marking.marks_for_claims(report.verdicts(), old @opinion)
   }
 
   @refuse_if_answered()
@@ -245,7 +245,7 @@ pub fn Round.declare_nothing_works(edit self) {
   // It earns full marks just when no effect was planted, whatever was tried or bookmarked.
   claim if succeeds {
     @report is some(report)
-      and report.verdicts.is_empty()
+      and report.sent.is_empty()
       and report.marks == if @world.truth.effect is none { 100 } else { 0 }
   }
 
@@ -256,8 +256,7 @@ pub fn Round.declare_nothing_works(edit self) {
 
 fn Round.report_with(self, verdicts: [Verdict], marks: Marks) -> Report {
   Report {
-    verdicts,
-    natures: verdicts.map(verdict => recap.nature(@world, verdict)),
+    sent: verdicts.map(verdict => Outcome { verdict, nature: recap.nature(@world, verdict) }),
     marks,
     truth: @world.truth,
     glances: recap.glances(@world, @tried.keys()),

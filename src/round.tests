@@ -44,8 +44,9 @@ test "claims are tested on next year's people" {
   var round = round_with_bookmarks([0, 1])
   round.send_claims()
   report = round.report else panic("it was sent")
-  expect report.verdicts.map(verdict => "{verdict.fresh.helped}") == ["52% (52/100)", "30% (3/10)"]
-  expect report.verdicts.map(verdict => verdict.finding) == [:held, :vanished]
+  expect report.verdicts().map(verdict => "{verdict.fresh.helped}")
+    == ["52% (52/100)", "30% (3/10)"]
+  expect report.verdicts().map(verdict => verdict.finding) == [:held, :vanished]
   expect report.marks == 18 * 5 - 20
 }
 
