@@ -3,9 +3,6 @@ import ./game { Game }
 import ./marking { flop_count }
 import ./round { Report }
 
-// It takes this many marks for a timid player not to be a Shrinking Violet.
-const respectable_marks = 200
-
 pub table Title | words: Str              | remark: Str {
   darling       | "Funder's Darling"      | "Your numbers are flattering and, disturbingly, true."
   lucky_darling | "Funder's Darling"      | "The funder adores you, though some of it was luck."
@@ -18,12 +15,26 @@ pub table Title | words: Str              | remark: Str {
   violet        | "Shrinking Violet"      | "There was more to boast of than you dared to say."
 }
 
-table title_for_marks(marks: Int) -> Title {
-  450..=500 => :darling
-  350..=449 => :trusted
-  200..=349 => :hopeful
-  100..=199 => :cherry_picker
-  else      => :torturer
+// What the claims that the player sent in a game turned out to be.
+type Claims = none_sent | all_luck | some_luck | all_real
+
+// The fewest marks for each rank.
+const darling_marks = 450
+const trusted_marks = 350
+const hopeful_marks = 200
+const cherry_picker_marks = 100
+
+// This is README.md's list of titles, in the same order. The first that fits wins.
+fn title_for(claims: Claims, was_timid: Bool, marks: Int) -> Title {
+  if claims is :none_sent { return :skeptic }
+  if marks < hopeful_marks and was_timid { return :violet }
+  if marks >= trusted_marks and claims is :all_luck { return :charmed }
+  if marks >= darling_marks and claims is :some_luck { return :lucky_darling }
+  if marks >= darling_marks { return :darling }
+  if marks >= trusted_marks { return :trusted }
+  if marks >= hopeful_marks { return :hopeful }
+  if marks >= cherry_picker_marks { return :cherry_picker }
+  :torturer
 }
 
 // Whether the player sent a claim that its recap didn't call "Only luck" or "Lucky twice".
@@ -61,20 +72,24 @@ pub fn title(game: Game) -> Title {
   // A skeptic is just someone who sent no claim. `is_over` claims that some effect was real.
   claim (result is :skeptic) == every past in game.past { past.report.sent.is_empty() }
 
-  if game.past.all(past => past.report.said_nothing_works()) { return :skeptic }
+  title_for(claims_sent(game), was_timid(game), game.marks())
+}
 
+fn claims_sent(game: Game) -> Claims {
+  had_real = game.past.any(past => past.report.sent.any(outcome => not outcome.nature.is_luck()))
+  had_luck = game.past.any(past => past.report.sent.any(outcome => outcome.nature.is_luck()))
+  match (had_real, had_luck) {
+    (false, false) => :none_sent
+    (false, true) => :all_luck
+    (true, true) => :some_luck
+    (true, false) => :all_real
+  }
+}
+
+fn was_timid(game: Game) -> Bool {
   misses = game.past.count(past => is_miss(past.report))
   rounds_with_a_flop = game.past.count(past => flop_count(past.report.verdicts()) > 0)
-  was_timid = rounds_with_a_flop == 0 or misses > rounds_with_a_flop
-  if was_timid and game.marks() < respectable_marks { return :violet }
-
-  was_all_luck = game.past.all(past => past.report.sent.all(outcome => outcome.nature.is_luck()))
-  had_luck = game.past.any(past => past.report.sent.any(outcome => outcome.nature.is_luck()))
-  match title_for_marks(game.marks()) {
-    :darling | :trusted if was_all_luck => :charmed
-    :darling if had_luck => :lucky_darling
-    earned => earned
-  }
+  rounds_with_a_flop == 0 or misses > rounds_with_a_flop
 }
 
 fn is_miss(report: Report) -> Bool {

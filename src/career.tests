@@ -15,7 +15,9 @@ test "each title covers its range of marks" {
     (0, 99, "Data Torturer"),
   )
 
-  for marks in lowest..=highest { expect title_for_marks(marks).words == words }
+  for marks in lowest..=highest {
+    expect title_for(claims: :all_real, was_timid: false, marks: marks).words == words
+  }
 }
 
 // The ways that a round can go.
@@ -55,7 +57,14 @@ fn expected_title(plays: [Play]) -> Title {
   any_luck = plays.any(play => play is :lucky | :fooled | :mixed)
   if marks >= 350 and not any_real { return :charmed }
   if marks >= 450 and any_luck { return :lucky_darling }
-  if marks < 200 and (flops == 0 or misses > flops) { :violet } else { title_for_marks(marks) }
+  if marks < 200 and (flops == 0 or misses > flops) { return :violet }
+  match marks {
+    450..=500 => :darling
+    350..=449 => :trusted
+    200..=349 => :hopeful
+    100..=199 => :cherry_picker
+    else => :torturer
+  }
 }
 
 test "every way that five rounds can go gets the title that fits" {
