@@ -38,7 +38,8 @@ pub data App {
   screen: Screen = :briefing,
   trait: Trait = :age,
   measure: Measure = 0,
-  // Why the last key did nothing.
+  // Why a key was refused. It's shown until the browsing screen gets another key, so it outlasts
+  // q and Alt, which no screen gets.
   refusal: Refusal? = none,
   quitting: Quitting = :no,
 }

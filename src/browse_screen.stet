@@ -53,9 +53,8 @@ pub fn show(edit app: App) {
 fn handle_keys(edit app: App) {
   claim app.game.continues(old app.game)
 
-  // Any key dismisses a refusal, and then does its usual job. With Alt, it does neither.
-  ui.intercept_keys(event => {
-    if event is :key(_, mods) and mods.has_alt { return false }
+  // Any key that reaches this screen dismisses a refusal, and then does its usual job.
+  ui.intercept_keys(_ => {
     app.refusal = none
     false
   })

@@ -6,8 +6,8 @@ import io
 import screen_io { ScreenIo }
 import terminal
 import extra/term_ui as ui
-import ./alt_escape { AltEscape }
 import ./app { App, random_seed }
+import ./shared_keys { AltEscape, ui_options }
 import ./view
 
 // Find a Flattering Number: slice a charity's results until something looks impressive, and then
@@ -19,14 +19,11 @@ data Options is cli.Cli {
 // How long the program has to finish after a signal such as SIGTERM.
 const time_to_stop = 5s
 
-// The game has no use for the mouse. It reads Alt only to ignore it, or Alt-b would be Esc and b.
-const screen_options = ui.Options { uses_mouse: false, uses_alt: true }
-
 // Takes over the terminal, runs the view until it ends, and then puts the terminal back.
 fn run_on_screen(edit app: App) -> ui.Ending {
   (ending, received) = terminal.full_screen(time_to_stop, screen => with ScreenIo = screen.io() {
     with ScreenIo = AltEscape {} {
-      ui.run(edit app, screen_options, (edit draft, edit provider) => with ui.View = edit provider {
+      ui.run(edit app, ui_options, (edit draft, edit provider) => with ui.View = edit provider {
         view.show(edit draft)
       })
     }

@@ -3,16 +3,6 @@ import extra/term_ui as ui
 import ./app { Quitting }
 import ./look { strong }
 
-// Lets q open the question. Call this before the screen's own handlers, so that none of them sees
-// the key.
-pub fn offer(edit quitting: Quitting) {
-  ui.intercept_keys(event => {
-    if event is not :key(:char('q'), :plain) { return false }
-    quitting = :asking
-    true
-  })
-}
-
 // This fills the window, since a dialog could cover a percentage's counts and leave the percentage
 // showing. It leaves out the seed, which would let the player peek and then carry on.
 pub fn show(edit quitting: Quitting) {

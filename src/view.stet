@@ -1,4 +1,5 @@
-// Chooses the screen to show. Each screen handles its own keys.
+// Chooses the screen to show. Each screen handles its own keys, apart from those that
+// shared_keys.stet describes.
 import extra/term_ui as ui
 import ./app { App }
 import ./briefing_screen
@@ -12,6 +13,7 @@ import ./opinion_screen
 import ./people_screen
 import ./quit_screen
 import ./recap_screen
+import ./shared_keys
 
 // In a smaller window, a percentage could be cut off from its counts.
 const min_columns = 80
@@ -43,7 +45,7 @@ pub fn show(edit app: App) {
       show_game(edit app)
     } else {
       ui.text("Please make this window at least {min_columns} by {min_rows}, or press q to quit.")
-      if ui.is_pressed(:char('q')) { ui.quit() }
+      if shared_keys.take_q() { ui.quit() }
     }
   })
 }
@@ -54,14 +56,18 @@ fn show_game(edit app: App) {
     old app.screen is :career or (old app.quitting is not :no and app.quitting is :confirmed)
   }
 
-  was_asking = app.quitting is not :no
-  if was_asking {
-    quit_screen.show(edit app.quitting)
-  } else if app.screen is not :career {
-    quit_screen.offer(edit app.quitting)
+  if app.quitting is not :no {
+    show_question(edit app)
+  } else if shared_keys.take_q() {
+    if app.screen is :career { ui.quit() } else { app.quitting = :asking }
+  } else {
+    shared_keys.ignore_alt()
+    show_screen(edit app)
   }
+}
 
-  if not was_asking and app.quitting is :no { return show_screen(edit app) }
+fn show_question(edit app: App) {
+  quit_screen.show(edit app.quitting)
 
   // The screen is drawn even beneath the question, or the table would forget how far it had
   // scrolled. It only gets a copy, so it can't change the game.
