@@ -22,15 +22,12 @@
 - Beyond one round of each kind, a coin toss decides whether a round has an effect.
 - A round is never dealt again because bad luck hid its effect. That happens to real charities too.
 - Percentages round half up, and a lead is the gap between the two rounded percentages. An empty group has no percentage.
-- A claim needs a lead of at least one point, but no star.
 - A proposal with no bookmarks is refused, and isn't taken to mean that nothing works. Declaring that nothing works sends no bookmarks.
 - A lead has some of the real effect only if the effect reached someone who's counted in it. The recap calls a claim luck if this year's lead had none, unless it held on a lead that had some. Any other claim is real, or partly real if it's about more kinds of people than the effect is.
-- The sister charity's people come from the seed alone, and are neither this year's nor next year's. The round's truth applies to them too.
+- The sister charity's people come from the seed alone, and are neither this year's nor next year's.
 - With no opinions left and no bookmarks, o says that none are left.
 - Asking tries no slice. Only Esc leaves an opinion, so a second Enter can't skip it.
 - A sign belongs to a slice and a measure, so a claim that's dropped and bookmarked again gets its sign back.
-- The recap also lists each claim that I asked about and didn't send, with whether it would have held. If I said that nothing works, that's all of them.
-- Asking isn't a move, so u passes over it, and can take back a bookmark that I asked about.
 - In a window under 80 by 24, the game waits, and so does the question that q asks. Only quitting works.
 - The question that q asks never shows the seed, which would let me peek and then carry on.
 - Only a small y answers it with yes. A capital Y, Ctrl-Z or a paste goes back, like any other key.

@@ -1,6 +1,8 @@
 # Find a Flattering Number
 
-A terminal game for grant writers. You have an invented charity, a table of 1,600 participants and a proposal due tomorrow. Narrow by age, town, season, pet, drink and travel until help looks impressive, and bookmark up to three headline claims. Twice a game, you can get a second opinion on them before you send them. The funder tests them on a fresh year, and a recap shows the truth and how many slices you tried. Some of the five rounds hide a real effect, and the others hold only luck. Every game has a round of each kind, so if the first four are all of one kind, you can work out the fifth.
+This is a terminal game for grant writers. It shows how easy it is to slice a program's results until something looks impressive, and how seldom that holds up a year later.
+
+You write the grants for an invented charity, which has a table of 1,600 participants and a proposal due tomorrow. A coin toss decided who got help. In some of the five rounds the help really works for some people, and in the others there's only luck. Your job is to tell which. Every game has a round of each kind, so if the first four are all of one kind, you can work out the fifth.
 
 ## Running it
 Build it with `stet build`, and run it in a terminal of at least 80 by 24:
@@ -8,6 +10,47 @@ Build it with `stet build`, and run it in a terminal of at least 80 by 24:
     tmp/main             # a new game
     tmp/main --seed 5    # the same five rounds every time
 
+## Playing a round
+1. Narrow the participants by age, town, season, pet, drink and travel. The people who are left are a *slice*, and the screen compares those who got help with those who didn't, on three measures.
+2. Bookmark up to three claims. You can claim any measure on which the helped group is at least a point ahead.
+3. Send your claims to the funder, or declare that nothing works. You can't take either back. Twice a game, you can get a second opinion first.
+4. The funder tests your claims on a fresh year, and gives you up to 100 marks.
+5. A recap shows the truth, and how many slices you tried.
+
+### An example
+Run `tmp/main --seed 5`, and press Enter to open the results. Press ↓ to choose Town, → three times to reach Crumley, and b to bookmark the claim. Among the rest, you'll see:
+
+```text
+── This year: 397 of 1,600 people ──────────────────────────────────────────────
+ ▸ Happier    helped   ██████████████··········· 55% (115/210)  +19 ★★★
+              no help  █████████················ 36% (67/187)
+── Your proposal ───────────────────────────────────────────────────────────────
+ ▸ 1 +19 ★★★  55% (115/210) v 36% (67/187)  Happier: Crumley
+```
+
+Press s and Enter to send the proposal, and Enter again to open next year's result:
+
+```text
+ “With our help, people in Crumley are 19 points more likely to cheer up!”
+   You saw    helped 55% (115/210)   no help 36% (67/187)    +19 ★★★
+   Next year  helped 45% (87/195)    no help 29% (55/190)    +16 ★★
+   HELD       “Remarkable. It happened again.”
+
+ 95 of 100 marks
+```
+
+Press Enter once more for the recap. This claim was real, but on the way to it you passed a star that was only luck:
+
+```text
+ Help really does make people in Crumley 20 points more likely to cheer up. It
+ does nothing else.
+ You tried 4 slices. On 3 measures each, that's 12 comparisons.
+ ★ 1 looked impressive by pure luck. Of those, 0 would have held next year.
+```
+
+Press Space for the next round, or q and y to quit.
+
+## Keys
 | Key | What it does |
 |-|-|
 | ↑ ↓ | Choose a trait |
@@ -66,40 +109,20 @@ A *miss* is a round with a real effect in which you said that nothing works. A f
 ## What's proved
 The proofs are about the game's state. That each key does the right job, and that the screen shows the result, is only tested. Most of the proofs don't rule out a crash, and they rely on Stet's libraries.
 
-- Until the game is over, no key on any screen changes the round's truth, this year's data, next year's or the sister charity's, or takes back an opinion or an answer. Each new round comes from the seed alone, however you played the last.
-- Opening the question that q asks, and answering it, change nothing else in the game's state, such as the bookmarks, the slices tried, the answer or which screen you're on. In a window that's large enough, only the career screen quits without having asked, apart from Ctrl-C.
-- On the funder's reply and the recap, no key but Space on the recap finishes the round, or changes its results or any marks.
-- A comparison counts just the people in its slice, and a percentage is its counts rounded half up. A lead is within a point of the exact gap. The helped group never has a lead or a star unless a larger share of it succeeded.
-- The stars follow the chi-squared test, with Yates's correction, and their arithmetic can't overflow.
-- A round has up to three bookmarks, all different, each with this year's counts. Dropping one removes just that one. The funder tests just the bookmarks, on next year's data.
-- Whether a claim holds, and a proposal's marks, are exactly as given under Marks and Second opinions. Declaring that nothing works earns full marks just when no effect was planted.
-- You get at most one opinion a round and two a game, and only from the screen that offers one. Within those limits, a round that has a bookmark and no answer is never refused one.
-- An opinion is of just the claims that were bookmarked when you asked, with the sister charity's counts, and its signs are as given above. Just those claims have a sign. Asking changes nothing else in the round, so it tries no slice.
-- The recap's list of unsent claims has just those that you asked about and didn't send, each tested on next year's data.
-- The slices that count as tried are just those that you've been to in this round, once each.
-- Undoing a move puts you back on the trait, slice and measure that you had before it, with the same bookmarks in the same order.
-- Each undo takes back just your latest move that hasn't been undone. Anything that was refused or changed nothing doesn't count as a move. A round starts with nothing to undo, and whenever there's nothing, an undo is refused and changes nothing else.
-- Undoing never changes the slices tried, an opinion, how many opinions are left, an answer or earlier rounds' marks.
-- With no effect planted, everyone has the same chance, helped or not. An effect is 20 points on one trait or 40 on two, and adds that to the chance of just the helped people in its slice, on its measure.
-- The recap calls a starred lead luck just when no real effect reached anyone who's counted in it. It judges a claim by this year's lead in the same way, but a claim that held is luck only if next year's lead was luck too.
-- A game is over after five rounds. It has then had both a real round and a round of luck, and each round is recorded with its own results.
-- You're never a Cherry Picker or a Data Torturer unless a claim of yours flopped. You're a Professional Skeptic just when you sent no claim in any round, and then at least one effect was real.
-- You're never a Trusted Pair of Hands or a Funder's Darling unless a claim of yours was real, or a Charmed Life if one was. A Funder's Darling gets the remark about luck just when a claim was luck.
+- Each round comes from the seed alone. Until the game is over, no key changes the truth or anyone's results, or takes back an opinion or an answer.
+- A game has five rounds, with at least one of each kind. Help changes nobody's chances except where an effect was planted.
+- A comparison counts just the people in its slice. Its percentages are those counts, rounded, its lead is within a point of the exact gap, and its stars follow the chi-squared test with Yates's correction.
+- The funder tests just your bookmarks, at most three, on next year's people. Whether a claim holds, and a round's marks, are as given above.
+- An opinion tests just the claims that were bookmarked when you asked, on the sister charity's people. You get at most one a round and two a game.
+- The recap counts just the slices that you've been to, once each. It calls a lead or a claim luck only if no real effect reached anyone who was counted in it this year.
+- Undoing a move restores the trait, slice, measure and bookmarks, and hides no slice or opinion. Opening and answering the question that q asks changes nothing else. On the funder's reply and the recap, only Space on the recap finishes the round.
+- You aren't a Cherry Picker or a Data Torturer without a flop, or a Trusted Pair of Hands or a Funder's Darling without a real claim. A Funder's Darling is told about luck just when a claim was luck.
 
-## What's checked as it runs
-- You can't go on to the next round until you've answered this one. Once you've answered, no more moves are recorded.
-- You can't get a title, or start a new game, until this game is over.
-- A year has at most a million people, which the proofs about counts and stars rely on.
+Three rules are checked as the game runs instead: a round is answered before the next begins, a game is over before it gives a title or restarts, and a year has at most a million people.
 
 ## What's only tested
-- What each key does, and what each screen shows. Rounds are played with random keys beside a plain model that counts the people for itself, so every percentage has to have the counts of its own slice and measure. The model also checks which keys u takes back or passes over, the table, the opinion, the signs and costs, the verdicts and the recap's labels and tallies.
-- That q opens its question, that only y quits there, that the screen comes back exactly as it was drawn, and the seed that's printed.
-- That Enter stays on the recap, and that Esc and Enter bring back the funder's reply and the recap exactly as they were drawn.
-- That a key pressed with Alt does nothing. Each is tried on each screen.
-- That no screen gives away the truth or next year early, by its words or its colors, or shows more of the sister charity than you asked about.
-- That next year's people and the sister charity's are new, and that no two rounds have the same people.
-- That a seed deals the rounds that it did before there were opinions, for five seeds.
-- That every screen fits in 80 by 24.
-- The funder's reason for a flop, the game's total, the rest of the rule for titles, and the career screen.
-- Everything about how often: that a third of effects are on two traits, that the people who are drawn follow their chances, that luck earns stars as seldom as it should, and that a claim is backed up about as often as it holds.
-- That the game is fair: a careful scripted player averages at least 70 marks a round, one who always says that nothing works 50, and a cherry picker at most 40.
+- The keys and screens are tested, partly by playing random keys beside a plain model that counts the people for itself. Every percentage has to have its counts, Alt has to do nothing, and every screen has to fit in 80 by 24.
+- Tests check that no screen gives away the truth, next year, or more of the sister charity than you asked about.
+- The rest of the rule for titles is tested, and so are the game's total and the funder's reason for a flop.
+- Everything about chance is tested: each year's people are new and follow their chances, luck earns stars as seldom as it should, and a claim is backed up about as often as it holds. Five seeds are checked to deal the rounds that they always have.
+- Scripted players test that the game is fair. A careful one averages at least 70 marks a round, one who always says that nothing works averages 50, and a cherry picker averages at most 40.
