@@ -39,7 +39,7 @@ pub data App {
   trait: Trait = :age,
   measure: Measure = 0,
   // Why a key was refused. It's shown until the browsing screen gets another key, so it outlasts
-  // q and Alt, which no screen gets.
+  // q and Alt, which never reach that screen.
   refusal: Refusal? = none,
   quitting: Quitting = :no,
 }

@@ -34,6 +34,7 @@ pub fn show(edit app: App) {
   ui.spacer()
   look.key_hints([("p", "play again"), ("q", "quit")])
   if ui.is_pressed(:char('p')) { app.play_again() }
+  if ui.is_pressed(:char('q')) { ui.quit() }
 }
 
 fn when_asked(rounds: [PastRound]) -> Text {

@@ -2,14 +2,15 @@
 //
 // Ctrl-C quits at once, anywhere. That's term_ui's doing, so nothing may intercept it.
 //
-// q opens the question in quit_screen.stet, and no screen sees it. It quits without asking on the
-// career screen, and in a window that's too small.
+// q opens the question in quit_screen.stet, and the screen beneath never sees it. The career screen
+// and a window that's too small are the exceptions: they handle q themselves, and quit at once.
 //
 // A key pressed with Alt does nothing, except that it answers that question with no, like any key
 // but y. A terminal sends it as Esc and then the key, so ignoring it takes three steps:
 // 1. `ui_options` has term_ui read those as one key with Alt, or Alt-b would be Esc and b.
 // 2. `AltEscape` does the same for Alt-Esc, which term_ui would still read as two keys.
-// 3. `ignore_alt` takes the key before a screen can see it.
+// 3. `intercept` takes the key, or it would dismiss a refusal. The two exceptions don't need this,
+//    since they only use `ui.is_pressed`, which doesn't match a key with Alt.
 import screen_io { ScreenIo }
 import extra/term_ui as ui
 
@@ -33,17 +34,13 @@ pub AltEscape is ScreenIo {
   }
 }
 
-// Call this before a screen's own handlers.
-pub fn ignore_alt() {
-  ui.intercept_keys(event => event is :key(_, mods) and mods.has_alt)
-}
-
-// Returns true when q is pressed. Call this before a screen's own handlers too.
-pub fn take_q() -> Bool {
+// Takes q and any key with Alt, and returns true when it took q. Call this before a screen's own
+// handlers. It's one handler for both, since each costs another pass over the screen at every key.
+pub fn intercept() -> Bool {
   var is_q = false
   ui.intercept_keys(event => {
     is_q = event is :key(:char('q'), :plain)
-    is_q
+    is_q or (event is :key(_, mods) and mods.has_alt)
   })
 
   is_q

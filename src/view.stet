@@ -45,7 +45,7 @@ pub fn show(edit app: App) {
       show_game(edit app)
     } else {
       ui.text("Please make this window at least {min_columns} by {min_rows}, or press q to quit.")
-      if shared_keys.take_q() { ui.quit() }
+      if ui.is_pressed(:char('q')) { ui.quit() }
     }
   })
 }
@@ -58,10 +58,9 @@ fn show_game(edit app: App) {
 
   if app.quitting is not :no {
     show_question(edit app)
-  } else if shared_keys.take_q() {
-    if app.screen is :career { ui.quit() } else { app.quitting = :asking }
+  } else if app.screen is not :career and shared_keys.intercept() {
+    app.quitting = :asking
   } else {
-    shared_keys.ignore_alt()
     show_screen(edit app)
   }
 }
